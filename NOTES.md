@@ -1,0 +1,18 @@
+# Notes
+
+## Open questions
+- SPEC.md doesn't say whether a search goes on below a solution. It does, since stopping would
+  silently lose answers to problems such as "every subset that fits". To stop, list no choices.
+- SPEC.md doesn't say what to do when a job's own path is rejected by the time that it's resumed,
+  as when a bound has tightened. The work under that choice is dropped, as any rejected branch is,
+  and it isn't an error.
+
+## Rules that must always hold
+1. However I pause or split a search, its pieces together yield every solution of the unsplit search
+   exactly once.
+2. My choices are undone in the reverse of the order they were applied, and I get my state back as I
+   gave it.
+3. A branch that I reject is never entered, whether by a search, a resumed job or a probe.
+4. A call never takes more steps than my budget, and pauses only when it has used them all.
+5. A job that's damaged, or has a choice that my state doesn't list, is refused.
+6. Asking for an estimate doesn't disturb my search, and the estimates are right on average.

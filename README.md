@@ -1,0 +1,2 @@
+# backtrack
+A depth-first search over any state that you can change and undo.
