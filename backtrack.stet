@@ -72,6 +72,21 @@ pub fn Search.next(edit self, budget: Budget) -> Outcome {
   :finished
 }
 
+// Calls `visit` with each solution and its path, until the budget is used up or the work runs out.
+// If `visit` fails, the search stays on that solution, and a later call carries on after it.
+pub fn Search.run<P: Problem + Owned, E>(
+  edit self,
+  budget: Budget,
+  visit: fn(P, [P.Choice]) fails E,
+) fails E {
+  steps_before = @steps
+  while @next(budget - (@steps - steps_before)) is :found { visit(@state, @path()) }
+}
+
+// Changes a part of the state that `apply` and `undo` leave alone, such as the best score so far.
+// `allows` sees the change from the next step on, even for choices that were listed before it.
+pub fn Search.edit_state(edit self, change: fn(edit P)) { change(edit @state) }
+
 // Undoes the choices in force and returns the starting state. Any work that's left is dropped.
 pub fn Search.stop(take self) -> P {
   var search = self

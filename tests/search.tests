@@ -65,3 +65,30 @@ test "an endless search pauses, and can go deeper than a call stack" {
   expect search.next(unlimited) == :found and search.path().size == 199_999
   expect search.stop().total == 1
 }
+
+test "run spends one budget across all that it finds" (shape: Shape, size: u8) {
+  budget = Int(size) + 1
+  expected = plain_search(shape)
+  var search = Search.new(Maze { shape }), solutions = List<List<Int>>()
+  while not search.is_finished() {
+    before = search.steps
+    search.run(budget, (maze, path) => {
+      expect maze.trail == path
+      solutions.push(path)
+    })
+
+    expect search.steps == min(before + budget, expected.steps)
+  }
+
+  expect solutions == expected.solutions
+  expect search.state == Maze { shape }
+}
+
+data Seen { total: Int }
+
+test "when visit fails, the search stays on that solution and then carries on after it" {
+  var search = Search.new(Counter { strides: [1], goal: 3, total: 1 })
+  expect search.run(99, (counter, _) => fail Seen { total: counter.total }) fails Seen { total: 3 }
+  expect search.state.total == 3
+  expect search.run(99, (counter, _) => fail Seen { total: counter.total }) fails Seen { total: 6 }
+}
