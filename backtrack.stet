@@ -33,11 +33,20 @@ pub const unlimited: Budget = Int.max_value()
 
 pub type Outcome = found | paused | finished
 
+// After the first `depth` choices of a job's path, the state didn't list a choice that the job has.
+pub data WrongState { depth: Size }
+
+WrongState is Shown {
+  fn text(self) -> Text {
+    "the job has a choice at depth {@depth} that this state doesn't list"
+  }
+}
+
 pub type Search<P: Problem + Owned> {
   // The starting state with `path()` applied to it. After `:found`, it's the solution.
   pub readonly state: P,
 
-  // The work that's left.
+  // The work that's left. Keep a copy of it to `resume` from here later.
   pub readonly position: Job<P.Choice>,
 
   // How many steps this search has taken.
@@ -53,6 +62,39 @@ pub fn Search.new(take start: P) -> Search<P> {
   var search = Search { state: start, position }
   search.add_branches()
   search
+}
+
+// Takes up a job. `start` must be the starting state of the search that the job came from. The
+// job's path is applied again, which costs no steps. If a choice on it is now rejected, the work
+// under that choice is dropped.
+pub fn Search.resume(take start: P, job: Job<P.Choice>) -> Search<P> fails WrongState {
+  position = Job<P.Choice> { is_start_due: job.is_start_due, path: [], untried: [] }
+  var search = Search { state: start, position }
+  deepest = job.untried.last()?.depth else 0
+  for depth in 0..=deepest {
+    var needed = job.untried_at(depth).map(branch => branch.choice)
+    if depth < deepest { needed.push(job.path[depth]) }
+    if not lists_all(search.state, needed) {
+      search.back_up_to(0)
+      fail WrongState { depth }
+    }
+
+    if depth < deepest and not search.try_to_enter(job.path[depth]) { break }
+  }
+
+  reached = search.path().size
+  search.position.untried = job.untried.filter(branch => branch.depth <= reached)
+  search
+}
+
+// Whether the state lists each choice, at least as often as it's needed. The order is ignored,
+// since a state that keeps its choices in a Set may list them in another order after an undo.
+fn lists_all<P: Problem>(state: P, needed: [P.Choice]) -> Bool {
+  var listed = List<P.Choice>(), spare = Map<P.Choice, Int>()
+  state.list_choices(edit listed)
+  for choice in listed { spare.increment(choice) }
+  for choice in needed { spare.get_or_insert(choice, 0) -= 1 }
+  spare.all((_, count) => count >= 0)
 }
 
 // The choices in force, from first to last.

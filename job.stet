@@ -2,6 +2,9 @@
 
 part of backtrack
 
+import bytes { Bytes }
+import json { Json }
+
 // A choice that hasn't been tried, in the state that the first `depth` choices of a path lead to.
 pub data Branch<Choice: Owned> { depth: Size, choice: Choice }
 
@@ -15,5 +18,19 @@ pub type Job<Choice: Owned> {
   // A stack. The last branch is the next to be tried, and the first is nearest to the start.
   pub readonly untried: List<Branch<Choice>>,
 }
+  claim every branch in @untried { branch.depth <= @path.size }, "has a branch beyond its path"
+  claim every i in 1..@untried.size { @untried[i - 1].depth <= @untried[i].depth },
+    "has branches out of order"
+  claim not @is_start_due or @path.is_empty(), "has left a start that's still due"
+
+pub Job is Equal
+pub Job<Choice: Json> is Json
+pub Job<Choice: Bytes<For>> is Bytes
 
 pub fn Job.is_empty(self) -> Bool { not @is_start_due and @untried.is_empty() }
+
+fn Job.untried_at(self, depth: Size) -> [Branch<Choice>] {
+  from = @untried.partition_point(branch => branch.depth < depth)
+  to = @untried.partition_point(branch => branch.depth <= depth)
+  @untried[from..to]
+}

@@ -1,0 +1,110 @@
+import backtrack { Job, Problem, Search, WrongState, unlimited }
+import bytes
+import json
+import ./maze { Maze, Shape, finish, plain_search }
+
+test "a search that's saved and resumed every few steps loses and repeats nothing" (
+  shape: Shape,
+  size: u8,
+) {
+  var search = Search.new(Maze { shape }), solutions = List<List<Int>>(), steps = 0
+  while not search.is_finished() {
+    search.run(Int(size) % 7 + 1, (_, path) => solutions.push(path))
+    steps += search.steps
+    job = json.decode<Job<Int>>(json.encode(search.position))
+    expect job == search.position
+    expect bytes.try_decode<Job<Int>>(bytes.encode(job)) == job
+    search = Search.resume(search.stop(), job)
+  }
+
+  expected = plain_search(shape)
+  expect solutions == expected.solutions and steps == expected.steps
+}
+
+test "a search can be saved before its first step" (shape: Shape) {
+  var search = Search.resume(Maze { shape }, Search.new(Maze { shape }).position)
+  expect finish(edit search) == plain_search(shape).solutions
+}
+
+// Spells words from a rack of letters. An undo puts a letter back at the end of the rack, so the
+// order of the choices depends on what was tried before.
+data Rack { letters: List<Text>, banned: Text = "", word: Text = "" }
+
+Rack is Problem {
+  fn list_choices(self, edit choices: List<Text>) { choices.extend(@letters) }
+  fn allows(self, choice: Text) -> Bool { @word + choice != @banned }
+
+  fn apply(edit self, choice: Text) {
+    if @word + choice == @banned { panic("a rejected branch was entered") }
+    @letters.remove(@letters.find(choice) else panic("the letter isn't on the rack"))
+    @word.add(choice)
+  }
+
+  fn undo(edit self, choice: Text) {
+    @letters.push(choice)
+    _ = @word.pop()
+  }
+
+  fn is_solution(self) -> Bool { @letters.is_empty() }
+}
+
+fn rack(letters: Str, banned: Str = "") -> Rack {
+  Rack { letters: letters.char_list().map(letter => "{letter}"), banned }
+}
+
+fn words(take start: Rack, job: Job<Text>) -> List<Text> {
+  var search = Search.resume(start, job), found = List<Text>()
+  search.run(unlimited, (state, _) => found.push(state.word))
+  found.sorted()
+}
+
+// The search of "abc", after it has chosen "a" and then "b".
+const saved = """
+  \{"is_start_due":false,"path":["a","b"],"untried":[\{"depth":0,"choice":"c"},\{"depth":0,"choice":"b"},\{"depth":1,"choice":"c"},\{"depth":2,"choice":"c"}]}
+  """
+
+test "the saved form stays the same" {
+  var search = Search.new(rack("abc"))
+  expect search.next(3) == :paused
+  expect json.encode(search.position) == saved
+}
+
+test "a state may list its choices in another order" {
+  job = json.decode<Job<Text>>(saved)
+  expect words(rack(each("abc", "cba", "bca")), job) == ["abc", "acb", "bac", "bca", "cab", "cba"]
+}
+
+test "a choice that's listed twice is two branches" {
+  expect words(rack("aa"), Search.new(rack("aa")).position) == ["aa", "aa"]
+}
+
+test "resuming doesn't enter a part of the path that's now rejected" {
+  job = json.decode<Job<Text>>(saved)
+  expect words(rack("abc", banned: "a"), job) == ["bac", "bca", "cab", "cba"]
+  expect words(rack("abc", banned: "ab"), job) == ["acb", "bac", "bca", "cab", "cba"]
+}
+
+test "a job is refused by a state that doesn't list its choices" {
+  job = json.decode<Job<Text>>(saved)
+  expect words(rack(each("xbc", "abx", "")), job) fails WrongState { depth: 0 }
+  expect "{WrongState { depth: 2 }}"
+    == "the job has a choice at depth 2 that this state doesn't list"
+}
+
+test "a job that would search a branch twice is refused" {
+  repeats_path = json.decode<Job<Text>>(saved.replace(`1,"choice":"c"`, `1,"choice":"b"`))
+  expect words(rack("abc"), repeats_path) fails WrongState { depth: 1 }
+  repeats_branch = json.decode<Job<Text>>(saved.replace(`0,"choice":"b"`, `0,"choice":"c"`))
+  expect words(rack("abc"), repeats_branch) fails WrongState { depth: 0 }
+}
+
+test "a job that contradicts itself can't be read" {
+  (good, bad) = each(
+    (`"depth":2`, `"depth":3`),
+    (`"depth":2`, `"depth":0`),
+    (`"depth":0`, `"depth":-1`),
+    ("false", "true"),
+    ("untried", "tried"),
+  )
+  expect json.decode<Job<Text>>(saved.replace(good, bad)) fails json.Error { .. }
+}
