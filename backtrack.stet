@@ -125,6 +125,9 @@ pub fn Search.run<P: Problem + Owned, E>(
   while @next(budget - (@steps - steps_before)) is :found { visit(@state, @path()) }
 }
 
+// Gives away some untried branches, which this search then skips. See `Job.split`.
+pub fn Search.split(edit self) -> Job<P.Choice>? { @position.split() }
+
 // Changes a part of the state that `apply` and `undo` leave alone, such as the best score so far.
 // `allows` sees the change from the next step on, even for choices that were listed before it.
 pub fn Search.edit_state(edit self, change: fn(edit P)) { change(edit @state) }

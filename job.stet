@@ -29,6 +29,17 @@ pub Job<Choice: Bytes<For>> is Bytes
 
 pub fn Job.is_empty(self) -> Bool { not @is_start_due and @untried.is_empty() }
 
+// Gives away the later half of the branches nearest to the start, which tend to hold the most work.
+// What's given would have been searched after all that's kept. It returns none if there are fewer
+// than two branches, since workers could otherwise pass the last one around forever.
+pub fn Job.split<Choice: Owned + Copy>(edit self) -> Job<Choice>? {
+  if @untried.size < 2 { return none }
+  depth = @untried[0].depth
+  kept = @untried.split_off(@untried_at(depth).size.ceil_div(2))
+  given = replace(edit @untried, kept)
+  Job { is_start_due: false, path: copy @path[..depth], untried: given }
+}
+
 fn Job.untried_at(self, depth: Size) -> [Branch<Choice>] {
   from = @untried.partition_point(branch => branch.depth < depth)
   to = @untried.partition_point(branch => branch.depth <= depth)
