@@ -1,0 +1,78 @@
+import backtrack { Estimate, Problem, Search, unlimited }
+import random
+import ./maze { Maze, Shape, finish, plain_search }
+
+// Codes of a given length, in which no digit follows itself. Every allowed branch at one depth has
+// the same size, so there's no luck in a probe.
+data Code { length: Int, base: Int, digits: List<Int> = [] }
+
+Code is Problem {
+  fn list_choices(self, edit choices: List<Int>) {
+    if @digits.size == @length { return }
+    for digit in 0..@base { choices.push(digit) }
+  }
+
+  fn allows(self, choice: Int) -> Bool { @digits.last() != choice }
+  fn apply(edit self, choice: Int) { @digits.push(choice) }
+  fn undo(edit self, _choice: Int) { _ = @digits.pop() }
+  fn is_solution(self) -> Bool { @digits.size == @length }
+}
+
+test "with a probe for each branch of an even tree, it's exact at every point" (seed: Int) {
+  var search = Search.new(Code { length: 4, base: 3 }), rng = random.new(seed)
+  var steps_left = 1 + 3 + 9 + 18 + 36, solutions_left = 24
+  while not search.is_finished() {
+    estimate = search.estimate(search.position.untried.size, edit rng)
+    expect (estimate.steps - F64(steps_left)).abs() < 1e-9
+    expect (estimate.solutions - F64(solutions_left)).abs() < 1e-9
+    search.run(1, (_, _) => solutions_left -= 1)
+    steps_left -= 1
+  }
+
+  expect search.estimate(5, edit rng) == Estimate { steps: 0.0, solutions: 0.0 }
+}
+
+// Few probes go into each estimate, so that a bias in choosing their branches would show.
+test "estimates of an uneven tree are right on average" {
+  shape = Shape { seed: u16(each(0..4)), height: 4 }
+  var search = Search.new(Maze { shape }), rng = random.new(1), found = 0
+  search.run(each(0, 7), (_, _) => found += 1)
+  probes = each(1, 3)
+  estimates = List.filled_by(4000, _ => search.estimate(probes, edit rng))
+
+  whole = plain_search(shape)
+  expect is_mean_near(estimates.map(estimate => estimate.steps), whole.steps - search.steps)
+  expect is_mean_near(estimates.map(estimate => estimate.solutions), whole.solutions.size - found)
+}
+
+fn is_mean_near(samples: [F64], exact: Int) -> Bool {
+  (samples.sum() / F64(samples.size) - F64(exact)).abs() <= 0.06 * F64(exact)
+}
+
+test "estimating doesn't disturb the search" (shape: Shape, budget: u8, seed: Int) {
+  var search = Search.new(Maze { shape }), rng = random.new(seed), solutions = List<List<Int>>()
+  search.run(budget, (_, path) => solutions.push(path))
+  _ = search.estimate(20, edit rng)
+  expect solutions + finish(edit search) == plain_search(shape).solutions
+}
+
+test "a start that's a solution counts until it has been yielded" {
+  var search = Search.new(Code { length: 0, base: 2 }), rng = random.new(1)
+  expect search.estimate(1, edit rng) == Estimate { steps: 1.0, solutions: 1.0 }
+  expect search.next(unlimited) == :found
+  expect search.estimate(1, edit rng) == Estimate { steps: 0.0, solutions: 0.0 }
+}
+
+test "a horizon limits the estimate of an endless search" {
+  var search = Search.new(Code { length: -1, base: 3 }), rng = random.new(1)
+  expect search.estimate(3, edit rng, horizon: 0).steps == 1.0
+  expect search.estimate(3, edit rng, horizon: 2).steps == 1.0 + 3.0 + 9.0
+  expect search.next(50) == :paused
+  expect search.estimate(2, edit rng, horizon: 1).steps == 2.0
+}
+
+test "a search that's too large for a float is infinite, and not NaN" {
+  var rng = random.new(1)
+  estimate = Search.new(Code { length: 2000, base: 3 }).estimate(2, edit rng)
+  expect estimate == Estimate { steps: F64.infinity(), solutions: F64.infinity() }
+}
