@@ -1,0 +1,52 @@
+// Takes a very deep search and a very wide one through every call, to catch any that recurses or
+// takes quadratic time.
+import backtrack { Job, Problem, Search, unlimited }
+import json
+import random
+
+const million = 1_000_000
+
+// Every level has `width` choices, and only choice 0 leads further down. Each leaf is a solution.
+data Comb { length: Int, width: Int, depth: Int = 0, is_on_tooth: Bool = false }
+
+Comb is Problem {
+  fn list_choices(self, edit choices: List<Int>) {
+    if @is_on_tooth or @depth == @length { return }
+    for choice in 0..@width { choices.push(choice) }
+  }
+
+  fn apply(edit self, choice: Int) {
+    @depth += 1
+    @is_on_tooth = choice != 0
+  }
+
+  fn undo(edit self, _choice: Int) {
+    @depth -= 1
+    @is_on_tooth = false
+  }
+
+  fn is_solution(self) -> Bool { @is_on_tooth or @depth == @length }
+}
+
+fn check(start: Comb) {
+  var search = Search.new(start), rng = random.new(1), found = 0
+  search.run(start.length, (_, _) => found += 1)
+  expected = start.length * (start.width - 1) + 1
+  estimate = search.estimate(1000, edit rng)
+  if (estimate.solutions / F64(expected) - 1.0).abs() > 0.01 { panic("the estimate is wrong") }
+
+  var jobs = List.filled_by(10, _ => search.split() else panic("it didn't split"))
+  jobs.push(search.position)
+  for job in jobs {
+    var piece = Search.resume(start, json.decode<Job<Int>>(json.encode(job)))
+    piece.run(unlimited, (_, _) => found += 1)
+  }
+
+  if found != expected { panic("found {found} solutions, and not {expected}") }
+  if search.stop() != start { panic("the state wasn't restored") }
+}
+
+fn main() {
+  check(Comb { length: million, width: 2 })
+  check(Comb { length: 1, width: million })
+}
