@@ -53,7 +53,7 @@ pub type Search<P: Problem + Owned> {
   pub readonly steps: Int = 0,
 
   // Empty between steps. It's kept so that listing a state's choices doesn't allocate.
-  listed: List<P.Choice> = [],
+  internal readonly listed: List<P.Choice> = [],
 }
 
 // Begins a search of everything that can be reached from `start`, including `start` itself.
@@ -68,10 +68,19 @@ pub fn Search.new(take start: P) -> Search<P> {
 // job's path is applied again, which costs no steps. If a choice on it is now rejected, the work
 // under that choice is dropped.
 pub fn Search.resume(take start: P, job: Job<P.Choice>) -> Search<P> fails WrongState {
+  // Unless a choice on its path is rejected, the search has exactly the job's work.
+  claim if succeeds and not Search.try_to_enter returned false {
+    identical(result.position.routes(), job.routes())
+      and result.position.is_start_due == job.is_start_due
+  }
+
   position = Job<P.Choice> { is_start_due: job.is_start_due, path: [], untried: [] }
   var search = Search { state: start, position }
   deepest = job.untried.last()?.depth else 0
   for depth in 0..=deepest {
+    invariant identical(search.path(), job.path[..depth]) and search.position.untried.is_empty()
+    invariant search.position.is_start_due == job.is_start_due
+
     var needed = job.untried_at(depth).map(branch => branch.choice)
     if depth < deepest { needed.push(job.path[depth]) }
     if not lists_all(search.state, needed) {
@@ -104,7 +113,14 @@ pub fn Search.is_finished(self) -> Bool { @position.is_empty() }
 
 // Searches until it finds a solution, uses up the budget or runs out of work.
 pub fn Search.next(edit self, budget: Budget) -> Outcome {
-  for _ in 0..budget {
+  claim old @steps <= @steps <= old @steps + budget
+  claim if result is :found { @steps > old @steps }
+  claim if result is :paused { @steps == old @steps + budget and not @is_finished() }
+  claim if result is :finished { @is_finished() and @path().is_empty() }
+
+  for taken in 0..budget {
+    invariant @steps == old @steps + taken
+
     if @is_finished() { break }
     if @step() { return :found }
   }
@@ -121,6 +137,9 @@ pub fn Search.run<P: Problem + Owned, E>(
   budget: Budget,
   visit: fn(P, [P.Choice]) fails E,
 ) fails E {
+  claim old @steps <= @steps <= old @steps + budget
+  claim if succeeds { @is_finished() or @steps == old @steps + budget }
+
   steps_before = @steps
   while @next(budget - (@steps - steps_before)) is :found { visit(@state, @path()) }
 }
@@ -135,13 +154,17 @@ pub fn Search.edit_state(edit self, change: fn(edit P)) { change(edit @state) }
 // Undoes the choices in force and returns the starting state. Any work that's left is dropped.
 pub fn Search.stop(take self) -> P {
   var search = self
-  search.position.untried.clear()
-  search.back_up_to(0)
+  search.abandon()
   search.state
 }
 
+internal fn Search.abandon(edit self) {
+  @position.untried.clear()
+  @back_up_to(0)
+}
+
 // Returns whether the step arrived at a solution.
-fn Search.step(edit self) -> Bool {
+internal fn Search.step(edit self) -> Bool {
   require not @is_finished()
 
   @steps += 1
@@ -150,7 +173,7 @@ fn Search.step(edit self) -> Bool {
     return @state.is_solution()
   }
 
-  branch = @position.untried.pop() else panic("an unfinished search has a branch to try")
+  branch = @position.take_branch()
   @back_up_to(branch.depth)
   if not @try_to_enter(branch.choice) { return false }
   @add_branches()
@@ -159,6 +182,9 @@ fn Search.step(edit self) -> Bool {
 
 // The only place where a choice is applied.
 fn Search.try_to_enter(edit self, take choice: P.Choice) -> Bool {
+  proved require not @position.is_start_due
+  claim identical(@position.routes(), (old @position).routes())
+
   if not @state.allows(choice) { return false }
   @state.apply(choice)
   @position.path.push(choice)
@@ -167,12 +193,16 @@ fn Search.try_to_enter(edit self, take choice: P.Choice) -> Bool {
 
 // The only place where a choice is undone.
 fn Search.back_up_to(edit self, depth: Size) {
+  proved require every branch in @position.untried { branch.depth <= depth }
+  claim identical(@path(), (old self).path().first_items(depth))
+  claim identical(@position.untried, old @position.untried)
+  claim identical(@position.routes(), (old @position).routes())
+  claim @position.is_start_due == old @position.is_start_due and @steps == old @steps
+
   while @position.path.size > depth and @position.path.pop() is some(choice) { @state.undo(choice) }
 }
 
-// Stacks the current state's choices, with the first on top.
 fn Search.add_branches(edit self) {
   @state.list_choices(edit @listed)
-  depth = @position.path.size
-  while @listed.pop() is some(choice) { @position.untried.push(Branch { depth, choice }) }
+  @position.add_branches(edit @listed)
 }

@@ -68,6 +68,8 @@ fn Search.probe(
   horizon: Int,
   edit total: Estimate,
 ) {
+  proved require not @position.is_start_due
+
   // The weight is how many states at this depth the probe's own state stands for.
   var choice = first, weight = 1.0
   total.steps += 1.0

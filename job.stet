@@ -33,6 +33,18 @@ pub fn Job.is_empty(self) -> Bool { not @is_start_due and @untried.is_empty() }
 // What's given would have been searched after all that's kept. It returns none if there are fewer
 // than two branches, since workers could otherwise pass the last one around forever.
 pub fn Job.split<Choice: Owned + Copy>(edit self) -> Job<Choice>? {
+  claim (result is none) == (old @untried.size < 2)
+  claim if result is some(job) {
+    identical(job.routes() + @routes(), (old self).routes())
+      and not job.is_start_due
+      and not job.is_empty()
+      and not @untried.is_empty()
+  } else {
+    identical(self, old self)
+  }
+
+  claim identical(@path, old @path) and @is_start_due == old @is_start_due
+
   if @untried.size < 2 { return none }
   depth = @untried[0].depth
   kept = @untried.split_off(@untried_at(depth).size.ceil_div(2))
@@ -40,8 +52,39 @@ pub fn Job.split<Choice: Owned + Copy>(edit self) -> Job<Choice>? {
   Job { is_start_due: false, path: copy @path[..depth], untried: given }
 }
 
+fn Job.take_branch(edit self) -> Branch<Choice> {
+  require not @untried.is_empty()
+  claim identical(
+    (old self).routes(),
+    @routes() + [Route { choices: @path[..result.depth] + [result.choice] }],
+  )
+
+  @untried.pop() else panic("there's no branch to take")
+}
+
+// Moves the choices at the end of the path onto the stack, with the first on top.
+fn Job.add_branches(edit self, edit choices: List<Choice>) {
+  claim identical(
+    @routes(),
+    (old self).routes()
+      + (old choices).reversed().map(choice => Route { choices: @path + [choice] }),
+  )
+  claim identical(@path, old @path) and @is_start_due == old @is_start_due and choices.is_empty()
+
+  depth = @path.size
+  while choices.pop() is some(choice) { @untried.push(Branch { depth, choice }) }
+}
+
 fn Job.untried_at(self, depth: Size) -> [Branch<Choice>] {
   from = @untried.partition_point(branch => branch.depth < depth)
   to = @untried.partition_point(branch => branch.depth <= depth)
   @untried[from..to]
 }
+
+// The claims speak of each untried branch by its route, which is the whole list of choices that
+// leads into it from the start. A route means the same in any job, whatever that job's path is.
+pub spec fn Job.routes(self) -> [Route<Choice>] {
+  @untried.map(branch => Route { choices: @path[..branch.depth] + [branch.choice] })
+}
+
+pub spec data Route<Choice: Owned> { choices: List<Choice> }

@@ -1,0 +1,186 @@
+// Proves the package's rules for a puzzle that's given as tables, which can stand for any finite
+// search. This file is only here for its proofs, and the package's users can't import it.
+//
+// Take any path as the target. A search owes it some number of times, which at first is how often a
+// plain recursive search would yield it. A step lowers that by one just when it yields the target,
+// a split shares it out, and a finished search owes nothing.
+import random { Rng }
+import ./backtrack { Budget, Job, Outcome, ProbeCount, Problem, Route, Search }
+
+// Each state is named by the path that leads to it.
+pub data Puzzle {
+  choices: Map<List<Int>, List<Int>>,
+  rejected: Set<List<Int>>,
+  solutions: Set<List<Int>>,
+}
+
+// It's misused if it enters a rejected state, or undoes any choice but its latest.
+pub data Walk { puzzle: Puzzle, trail: List<Int> = [], is_misused: Bool = false }
+
+pub Walk is Problem {
+  fn list_choices(self, edit choices: List<Int>) {
+    if @puzzle.choices.get(@trail) is some(listed) { choices.extend(listed) }
+  }
+
+  fn allows(self, choice: Int) -> Bool { not @puzzle.rejected.has(@trail + [choice]) }
+
+  fn apply(edit self, choice: Int) {
+    @trail.push(choice)
+    if @puzzle.rejected.has(@trail) { @is_misused = true }
+  }
+
+  fn undo(edit self, choice: Int) {
+    if @trail.pop() != choice { @is_misused = true }
+  }
+
+  fn is_solution(self) -> Bool { @puzzle.solutions.has(@trail) }
+}
+
+pub fn begin(puzzle: Puzzle, target: [Int]) -> Search<Walk> {
+  claim is_sound(result, puzzle)
+  claim puzzle.owed(result.position, target) == puzzle.yields_from([], target)
+
+  search = Search.new(Walk { puzzle })
+  proof children_add_up(puzzle, [], target)
+  search
+}
+
+pub fn step(edit search: Search<Walk>, puzzle: Puzzle, target: [Int]) -> Bool {
+  proved require is_sound(search, puzzle) and not search.is_finished()
+  claim is_sound(search, puzzle)
+  claim puzzle.owed(old search.position, target)
+    == puzzle.owed(search.position, target)
+      + if result and search.state.trail == target { 1 } else { 0 }
+
+  spec before = search.position
+  found = search.step()
+  proof {
+    if not before.is_start_due {
+      route = before.routes()[before.untried.size - 1].choices
+      rest = before.routes()[..before.untried.size - 1]
+      prove identical(before.routes(), rest + [Route { choices: route }])
+      prove is_sound(search, puzzle)
+      if puzzle.rejected.has(route) {
+        prove not found
+        prove identical(search.position.routes(), rest)
+      } else {
+        prove search.state.trail == route
+        prove found == puzzle.solutions.has(route)
+        prove identical(search.position.routes(), rest + puzzle.children(route))
+        children_add_up(puzzle, route, target)
+      }
+    }
+  }
+
+  found
+}
+
+// `next` reports each solution that a step arrives at, and no others.
+pub fn next(edit search: Search<Walk>, budget: Budget) -> Outcome {
+  claim (result is :found) == (Search.step returned true)
+  claim before Search.step(_) { not Search.step returned true }
+
+  search.next(budget)
+}
+
+pub fn split(edit search: Search<Walk>, puzzle: Puzzle, target: [Int]) -> Job<Int>? {
+  proved require is_sound(search, puzzle)
+  claim is_sound(search, puzzle)
+  claim puzzle.owed(old search.position, target)
+    == puzzle.owed(search.position, target)
+      + if result is some(job) { puzzle.owed(job, target) } else { 0 }
+  claim if result is some(job) { puzzle.allows_all(job.path) }
+
+  search.split()
+}
+
+pub fn resume(puzzle: Puzzle, job: Job<Int>) -> Search<Walk> {
+  claim if succeeds { is_sound(result, puzzle) }
+  claim if succeeds and puzzle.allows_all(job.path) {
+    identical(result.position.routes(), job.routes())
+      and result.position.is_start_due == job.is_start_due
+  }
+
+  search = Search.resume(Walk { puzzle }, job)
+
+  // With this step, the second claim follows quickly from the one on `Search.resume`.
+  prove if puzzle.allows_all(job.path) { not Search.try_to_enter returned false }
+  search
+}
+
+// This is all that `stop` does before it hands the state back.
+pub fn abandon(edit search: Search<Walk>, puzzle: Puzzle) {
+  proved require is_sound(search, puzzle)
+  claim is_sound(search, puzzle) and search.path().is_empty()
+
+  search.abandon()
+}
+
+// A probe applies only a choice that has just been allowed.
+pub fn estimate(search: Search<Walk>, probes: ProbeCount, edit rng: Rng, horizon: Size?) {
+  claim before Walk.apply(_, choice) { last Walk.allows(_, choice) returned true }
+
+  _ = search.estimate(probes, edit rng, horizon)
+}
+
+pub proof fn finished_owes_nothing(puzzle: Puzzle, job: Job<Int>, target: [Int]) {
+  require job.is_empty()
+  claim puzzle.owed(job, target) == 0
+}
+
+// The state is where the search thinks it is, and has never been misused.
+spec fn is_sound(search: Search<Walk>, puzzle: Puzzle) -> Bool {
+  search.state.trail == search.position.path
+    and not search.state.is_misused
+    and identical(search.state.puzzle, puzzle)
+    and search.listed.is_empty()
+    and puzzle.allows_all(search.position.path)
+}
+
+spec fn Puzzle.allows_all(self, path: [Int]) -> Bool {
+  every depth in 1..=path.size { not @rejected.has(path[..depth]) }
+}
+
+// How often the plain recursive search of the state at `path` yields the target. It stops at the
+// target's depth, so that it ends.
+spec fn Puzzle.yields(self, path: [Int], target: [Int], levels: Int) -> Int {
+  decreases max(levels + 1, 0)
+
+  if levels < 0 { return 0 }
+  @yields_at(path, target) + @listed(path).sum(choice => {
+    if @rejected.has(path + [choice]) { 0 } else { @yields(path + [choice], target, levels - 1) }
+  })
+}
+
+spec fn Puzzle.yields_from(self, path: [Int], target: [Int]) -> Int {
+  @yields(path, target, target.size - path.size)
+}
+
+spec fn Puzzle.yields_at(self, path: [Int], target: [Int]) -> Int {
+  if path == target and @solutions.has(path) { 1 } else { 0 }
+}
+
+spec fn Puzzle.listed(self, path: [Int]) -> [Int] { @choices.get(path) else [] }
+
+// How often a job has yet to yield the target.
+spec fn Puzzle.owed(self, job: Job<Int>, target: [Int]) -> Int {
+  at_start = if job.is_start_due { @yields_at([], target) } else { 0 }
+  at_start + @owed_by(job.routes(), target)
+}
+
+spec fn Puzzle.owed_by(self, routes: [Route<Int>], target: [Int]) -> Int {
+  routes.sum(route => if @rejected.has(route.choices) {
+    0
+  } else {
+    @yields_from(route.choices, target)
+  })
+}
+
+spec fn Puzzle.children(self, path: [Int]) -> [Route<Int>] {
+  @listed(path).reversed().map(choice => Route { choices: path + [choice] })
+}
+
+proof fn children_add_up(puzzle: Puzzle, path: [Int], target: [Int]) {
+  claim puzzle.yields_from(path, target)
+    == puzzle.yields_at(path, target) + puzzle.owed_by(puzzle.children(path), target)
+}
