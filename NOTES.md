@@ -14,5 +14,13 @@
    gave it.
 3. A branch that I reject is never entered, whether by a search, a resumed job or a probe.
 4. A call never takes more steps than my budget, and pauses only when it has used them all.
-5. A job that's damaged, or has a choice that my state doesn't list, is refused.
+5. A job that contradicts itself, or has a choice that my state doesn't list, is refused.
 6. Asking for an estimate doesn't disturb my search, and the estimates are right on average.
+
+## Other rules
+- A choice that's listed twice is two branches, and its solutions are yielded twice.
+- A job that's given away comes after all the work that's kept, so putting each job's solutions just
+  after its giver's restores the order of the unsplit search.
+- If `run`'s `visit` fails, that solution counts as yielded, and the search stays on it.
+- A resumed search counts its `steps` from 0.
+- An estimate that's too large for a float is infinite.

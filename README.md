@@ -1,2 +1,115 @@
 # backtrack
-A depth-first search over any state that you can change and undo.
+A depth-first search over any state that you can change and undo. It yields solutions under a step
+budget, holds its position as plain data, gives away untried branches as jobs, and estimates how much
+work is left. It doesn't recurse, start threads or touch the outside world.
+
+Add it with `stet add PATH/TO/THIS/FOLDER you/backtrack`, and make your state a `Problem`:
+
+```stet
+import json
+import random
+import you/backtrack { Job, Problem, Search, unlimited }
+
+// Finds the sets of weights that add up to 10. A choice is the index of the next weight to add.
+data Scale { weights: List<Int>, picked: List<Int> = [], total: Int = 0 }
+
+Scale is Problem {
+  fn list_choices(self, edit choices: List<Int>) {
+    last = @picked.last() else -1
+    for index in last + 1..@weights.size { choices.push(index) }
+  }
+
+  // This one is optional. It rejects a choice, and everything under it.
+  fn allows(self, index: Int) -> Bool { @total + @weights[index] <= 10 }
+
+  fn apply(edit self, index: Int) {
+    @picked.push(index)
+    @total += @weights[index]
+  }
+
+  fn undo(edit self, index: Int) {
+    _ = @picked.pop()
+    @total -= @weights[index]
+  }
+
+  fn is_solution(self) -> Bool { @total == 10 }
+}
+
+fn show(scale: Scale, path: [Int]) { Console.print("{path.map(index => scale.weights[index])}") }
+
+fn main() {
+  start = Scale { weights: [1, 2, 3, 4, 5, 6] }
+  var search = Search.new(start), rng = random.new(1)
+  Console.print("about {search.estimate(1000, edit rng).solutions.round()} solutions")
+
+  // Take 20 steps, give some of the work away, and save the rest.
+  search.run(20, show)
+  given = search.split()
+  saved = json.encode(search.position)
+
+  // Each piece can be finished later, or on another core or machine.
+  var rest = Search.resume(start, json.decode<Job<Int>>(saved))
+  rest.run(unlimited, show)
+  if given is some(job) {
+    var helper = Search.resume(start, job)
+    helper.run(unlimited, show)
+  }
+}
+```
+```text
+about 5 solutions
+[1, 2, 3, 4]
+[1, 3, 6]
+[1, 4, 5]
+[2, 3, 5]
+[4, 6]
+```
+
+demo/main.stet counts N queens on all cores. Build it with `stet build demo/main.stet -o tmp/queens`,
+and run `tmp/queens 14`, which takes 378 million steps, and under 2 seconds on four cores.
+
+| Call | What it does |
+|-|-|
+| `Search.new(start)` | Begins a search. The start itself may be a solution. |
+| `next(budget)` | Returns `:found`, `:paused` or `:finished`. After `:found`, read `state` and `path()`. |
+| `run(budget, visit)` | Calls `visit(state, path)` for each solution within the budget. Then ask `is_finished()`. |
+| `position` | The work that's left, as a `Job`. It can be written as JSON or bytes if your choices can. |
+| `split()` | Gives away half of the branches nearest to the start, as a `Job`, or none if fewer than two branches are left. A `Job` has `split()` too. |
+| `Search.resume(start, job)` | Takes up a job. It fails with `WrongState` if the state doesn't list the job's choices. |
+| `estimate(probes, edit rng)` | Guesses the `steps` and `solutions` that are left, by probing a copy of the state. |
+| `edit_state(change)` | Changes something that `apply` and `undo` leave alone, such as a best score. |
+| `stop()` | Undoes the choices in force, and returns the starting state. |
+
+## Using it well
+- **A step** is looking at the start, or trying one choice, whether or not it's allowed. Undoing is
+  free, and so is getting back to a job's place, so the pieces' `steps` add up to the whole search's.
+- **The search goes on below a solution.** List no choices there if you don't want that.
+- **Your functions should depend only on the start and the choices in force,** and `undo` has to
+  reverse `apply`. The order of the choices may vary. If `undo` needs to know more than the choice,
+  keep a stack in your state.
+- **For branch and bound,** test the bound in `allows`, and tighten it with `edit_state`. Don't use it
+  in `list_choices`, or `resume` may refuse a job that was made under a looser bound.
+- **Run each job once, from the same start.** A position that was saved before a split still has the
+  work that was given away. A job holds nothing of the state, so `resume` can't notice a different
+  start that lists the same choices.
+- **An estimate is right on average,** but is usually too low if most of the work is in a few rare
+  branches. If a path may never end, pass `horizon:` to count only that many choices deep.
+
+## What's proved
+These are proved in proved.stet for a problem that's given as tables of choices, rejections and
+solutions, which can stand for any finite search whose functions keep to the rules above.
+- A new search has exactly the solutions of a plain recursive search left to yield. Each step either
+  yields one of them, which is then no longer left, or leaves them all. `next` reports each solution
+  that a step arrives at, and no others. A finished search has none left.
+- A split shares out the solutions that are left, and neither loses nor repeats one. A job from a
+  search of the same problem has the same work once it's resumed, if `resume` accepts it.
+- A step, a stop and a successful resume undo only the latest choice in force, and never enter a
+  rejected branch. A stop undoes every choice. A probe applies only a choice that was just allowed.
+- `next` and `run` never take more steps than their budget. They pause only once it's used up.
+
+## What's only tested
+The proofs take one step at a time. That whole runs of `next` and `run` end, and yield what a
+recursive search does in its order, is tested on random trees with random pauses, splits and saves.
+So is that `resume` accepts every real job. The saved forms, refusing a wrong job, bounds that
+change, the order in which a probe undoes, and the estimates' values are only tested.
+test/large.stet runs a search that's a million choices deep, and one that's a million wide.
