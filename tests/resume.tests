@@ -108,3 +108,36 @@ test "a job that contradicts itself can't be read" {
   )
   expect json.decode<Job<Text>>(saved.replace(good, bad)) fails json.Error { .. }
 }
+
+// A state that's changed outside the search, where a dropped value wouldn't undo anything.
+port Ladder {
+  move(rungs: Int)
+}
+
+data Climber { top: Int, height: Int = 0 }
+
+Climber is Problem {
+  fn list_choices(self, edit choices: List<Int>) {
+    if @height < @top { choices.push(@height + 1) }
+  }
+
+  fn apply(edit self, rung: Int) {
+    Ladder.move(rung)
+    @height += 1
+  }
+
+  fn undo(edit self, rung: Int) {
+    Ladder.move(-rung)
+    @height -= 1
+  }
+
+  fn is_solution(self) -> Bool { false }
+}
+
+test "a refused job's path is undone before resume fails" {
+  job = json.decode<Job<Int>>(
+    `{"is_start_due":false,"path":[1,2],"untried":[{"depth":2,"choice":3}]}`
+  )
+  expect Search.resume(Climber { top: 2 }, job) fails WrongState { depth: 2 }
+  expect Ladder.move.calls.map(call => call.args.rungs) == [1, 2, -2, -1]
+}
