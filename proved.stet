@@ -108,8 +108,18 @@ pub fn resume(puzzle: Puzzle, job: Job<Int>) -> Search<Walk> {
   search
 }
 
-// This is all that `stop` does before it hands the state back.
-pub fn abandon(edit search: Search<Walk>, puzzle: Puzzle) {
+// Stopping gives the state back just as it was given, however long the path is.
+pub fn stop(take search: Search<Walk>, puzzle: Puzzle) -> Walk {
+  proved require is_sound(search, puzzle)
+  claim identical(result, Walk { puzzle })
+
+  // The prover sees that `stop` does to the search what `abandon` does to this copy.
+  var twin = copy search
+  abandon(edit twin, puzzle)
+  search.stop()
+}
+
+fn abandon(edit search: Search<Walk>, puzzle: Puzzle) {
   proved require is_sound(search, puzzle)
   claim is_sound(search, puzzle) and search.path().is_empty()
 

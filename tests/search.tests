@@ -66,6 +66,14 @@ test "an endless search pauses, and can go deeper than a call stack" {
   expect search.stop().total == 1
 }
 
+test "stopping undoes a path of any length" {
+  for length in 0..300 {
+    var search = Search.new(Counter { strides: [1, 2], goal: 1000, total: 1 })
+    expect search.next(1 + length) == :paused and search.path().size == length
+    expect search.stop().total == 1
+  }
+}
+
 test "run spends one budget across all that it finds" (shape: Shape, size: u8) {
   budget = Int(size) + 1
   expected = plain_search(shape)
