@@ -192,7 +192,7 @@ fn Search.try_to_enter(edit self, take choice: P.Choice) -> Bool {
 }
 
 // The only place where a choice is undone.
-fn Search.back_up_to(edit self, depth: Size) {
+internal fn Search.back_up_to(edit self, depth: Size) {
   proved require every branch in @position.untried { branch.depth <= depth }
   claim identical(@path(), (old self).path().first_items(depth))
   claim identical(@position.untried, old @position.untried)

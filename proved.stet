@@ -4,6 +4,10 @@
 // Take any path as the target. A search owes it some number of times, which at first is how often a
 // plain recursive search would yield it. A step lowers that by one just when it yields the target,
 // a split shares it out, and a finished search owes nothing.
+//
+// The package's loops are generic, so their invariants can't speak of a puzzle. Where one has to,
+// the loop is written out again here, and `same as` proves that it does just what the real call
+// does.
 import random { Rng }
 import ./backtrack { Budget, Job, Outcome, ProbeCount, Problem, Route, Search }
 
@@ -75,8 +79,32 @@ pub fn step(edit search: Search<Walk>, puzzle: Puzzle, target: [Int]) -> Bool {
   found
 }
 
-// `next` reports each solution that a step arrives at, and no others.
-pub fn next(edit search: Search<Walk>, budget: Budget) -> Outcome {
+// A call of `next` loses and repeats nothing, whatever its budget.
+pub fn next(edit search: Search<Walk>, budget: Budget, puzzle: Puzzle, target: [Int]) -> Outcome {
+  proved require is_sound(search, puzzle)
+  claim same as real_next
+  claim is_sound(search, puzzle)
+  claim puzzle.owed(old search.position, target)
+    == puzzle.owed(search.position, target)
+      + if result is :found and search.state.trail == target { 1 } else { 0 }
+  claim if result is :finished { search.is_finished() and search.state.trail.is_empty() }
+  claim if result is :paused { search.steps == old search.steps + budget }
+
+  for taken in 0..budget {
+    invariant is_sound(search, puzzle) and search.steps == old search.steps + taken
+    invariant puzzle.owed(search.position, target) == puzzle.owed(old search.position, target)
+
+    if search.is_finished() { break }
+    if step(edit search, puzzle, target) { return :found }
+  }
+
+  if not search.is_finished() { return :paused }
+  search.back_up_to(0)
+  :finished
+}
+
+fn real_next(edit search: Search<Walk>, budget: Budget) -> Outcome {
+  // It reports each solution that a step arrives at, and no others.
   claim (result is :found) == (Search.step returned true)
   claim before Search.step(_) { not Search.step returned true }
 
