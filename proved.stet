@@ -40,6 +40,18 @@ pub Walk is Problem {
   fn is_solution(self) -> Bool { @puzzle.solutions.has(@trail) }
 }
 
+// Records the solutions that `run` shows it, and fails at any of them that's `unwelcome`. It's
+// misled if it's shown a path with a state that the path doesn't lead to.
+pub data Visitor { unwelcome: Set<List<Int>>, paths: List<List<Int>> = [], is_misled: Bool = false }
+
+pub data Unwelcome {}
+
+fn Visitor.visit(edit self, walk: Walk, path: [Int]) {
+  @paths.push(path)
+  if walk.trail != path { @is_misled = true }
+  if @unwelcome.has(path) { fail Unwelcome {} }
+}
+
 pub fn begin(puzzle: Puzzle, target: [Int]) -> Search<Walk> {
   claim is_sound(result, puzzle)
   claim puzzle.owed(result.position, target) == puzzle.yields_from([], target)
@@ -109,6 +121,39 @@ fn real_next(edit search: Search<Walk>, budget: Budget) -> Outcome {
   claim before Search.step(_) { not Search.step returned true }
 
   search.next(budget)
+}
+
+// A call of `run` visits just the solutions that it stops owing, even if a visit fails.
+pub fn run(
+  edit search: Search<Walk>,
+  budget: Budget,
+  edit visitor: Visitor,
+  puzzle: Puzzle,
+  target: [Int],
+) {
+  proved require is_sound(search, puzzle)
+  spec total = puzzle.owed(old search.position, target) + (old visitor.paths).count_of(target)
+  claim same as real_run
+  claim is_sound(search, puzzle) and visitor.is_misled == old visitor.is_misled
+  claim puzzle.owed(search.position, target) + visitor.paths.count_of(target) == total
+  claim if succeeds {
+    search.is_finished() or search.steps == old search.steps + budget
+  }
+
+  // A visit that fails leaves the search on that solution.
+  claim if fails { visitor.paths.last() == search.state.trail }
+
+  steps_before = search.steps
+  while next(edit search, budget - (search.steps - steps_before), puzzle, target) is :found {
+    invariant is_sound(search, puzzle) and visitor.is_misled == old visitor.is_misled
+    invariant puzzle.owed(search.position, target) + visitor.paths.count_of(target) == total
+
+    visitor.visit(search.state, search.path())
+  }
+}
+
+fn real_run(edit search: Search<Walk>, budget: Budget, edit visitor: Visitor) {
+  search.run(budget, (walk, path) => visitor.visit(walk, path))
 }
 
 pub fn split(edit search: Search<Walk>, puzzle: Puzzle, target: [Int]) -> Job<Int>? {

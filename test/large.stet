@@ -1,5 +1,5 @@
 // Takes a very deep search and a very wide one through every call, to catch any that recurses or
-// takes quadratic time.
+// takes quadratic time. A very long one is there to catch a solution that's lost late in a call.
 import backtrack { Job, Problem, Search, unlimited }
 import json
 import random
@@ -46,7 +46,32 @@ fn check(start: Comb) {
   if search.stop() != start { panic("the state wasn't restored") }
 }
 
+// Spells out each number of `length` bits, in rising order.
+data Bits { length: Int, count: Int = 0, value: Int = 0 }
+
+Bits is Problem {
+  fn list_choices(self, edit choices: List<Int>) {
+    if @count < @length { choices.extend([0, 1]) }
+  }
+
+  fn apply(edit self, bit: Int) { (@count, @value) = (@count + 1, @value * 2 + bit) }
+  fn undo(edit self, _bit: Int) { (@count, @value) = (@count - 1, @value / 2) }
+  fn is_solution(self) -> Bool { @count == @length }
+}
+
+fn check_one_long_run(length: Int) {
+  var search = Search.new(Bits { length }), expected = 0
+  search.run(unlimited, (bits, _) => {
+    if bits.value != expected { panic("found {bits.value}, and not {expected}") }
+    expected += 1
+  })
+
+  if expected != 1 << length { panic("it stopped before {expected}") }
+  if search.steps != 2 * expected - 1 { panic("it took {search.steps} steps") }
+}
+
 fn main() {
+  check_one_long_run(24)
   check(Comb { length: million, width: 2 })
   check(Comb { length: 1, width: million })
 }
