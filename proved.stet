@@ -55,6 +55,7 @@ fn Visitor.visit(edit self, walk: Walk, path: [Int]) {
 pub fn begin(puzzle: Puzzle, target: [Int]) -> Search<Walk> {
   claim is_sound(result, puzzle)
   claim puzzle.owed(result.position, target) == puzzle.yields_from([], target)
+  claim result.position.is_start_due and identical(result.position.routes(), puzzle.children([]))
 
   search = Search.new(Walk { puzzle })
   proof children_add_up(puzzle, [], target)
@@ -67,6 +68,10 @@ pub fn step(edit search: Search<Walk>, puzzle: Puzzle, target: [Int]) -> Bool {
   claim puzzle.owed(old search.position, target)
     == puzzle.owed(search.position, target)
       + if result and search.state.trail == target { 1 } else { 0 }
+
+  // No step is idle. It looks at the start, or else tries the next branch in depth-first order.
+  claim search.steps == old search.steps + 1 and not search.position.is_start_due
+  claim identical(search.position.routes(), puzzle.routes_after_step(old search.position))
 
   spec before = search.position
   found = search.step()
@@ -261,6 +266,14 @@ spec fn Puzzle.owed_by(self, routes: [Route<Int>], target: [Int]) -> Int {
 
 spec fn Puzzle.children(self, path: [Int]) -> [Route<Int>] {
   @listed(path).reversed().map(choice => Route { choices: path + [choice] })
+}
+
+// The last route is the next to be tried. Its children take its place, unless it's rejected.
+spec fn Puzzle.routes_after_step(self, job: Job<Int>) -> [Route<Int>] {
+  routes = job.routes()
+  if job.is_start_due or routes.is_empty() { return routes }
+  tried = routes[routes.size - 1].choices
+  routes[..routes.size - 1] + if @rejected.has(tried) { [] } else { @children(tried) }
 }
 
 proof fn children_add_up(puzzle: Puzzle, path: [Int], target: [Int]) {
