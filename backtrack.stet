@@ -76,19 +76,18 @@ pub fn Search.resume(take start: P, job: Job<P.Choice>) -> Search<P> fails Wrong
 
   position = Job<P.Choice> { is_start_due: job.is_start_due, path: [], untried: [] }
   var search = Search { state: start, position }
-  deepest = job.untried.last()?.depth else 0
-  for depth in 0..=deepest {
+  for depth in 0..=job.path.size {
     invariant identical(search.path(), job.path[..depth]) and search.position.untried.is_empty()
     invariant search.position.is_start_due == job.is_start_due
 
     var needed = job.untried_at(depth).map(branch => branch.choice)
-    if depth < deepest { needed.push(job.path[depth]) }
+    if depth < job.path.size { needed.push(job.path[depth]) }
     if not lists_all(search.state, needed) {
       search.back_up_to(0)
       fail WrongState { depth }
     }
 
-    if depth < deepest and not search.try_to_enter(job.path[depth]) { break }
+    if depth < job.path.size and not search.try_to_enter(job.path[depth]) { break }
   }
 
   reached = search.path().size

@@ -15,6 +15,7 @@ test "a search that's saved and resumed every few steps loses and repeats nothin
     expect job == search.position
     expect bytes.try_decode<Job<Int>>(bytes.encode(job)) == job
     search = Search.resume(search.stop(), job)
+    expect search.position == job and search.state.trail == job.path and search.steps == 0
   }
 
   expected = plain_search(shape)
@@ -96,6 +97,15 @@ test "a job that would search a branch twice is refused" {
   expect words(rack("abc"), repeats_path) fails WrongState { depth: 1 }
   repeats_branch = json.decode<Job<Text>>(saved.replace(`0,"choice":"b"`, `0,"choice":"c"`))
   expect words(rack("abc"), repeats_branch) fails WrongState { depth: 0 }
+}
+
+test "a job's path is checked beyond its deepest branch too" {
+  unlisted = `{"is_start_due":false,"path":["a","x"],"untried":[{"depth":0,"choice":"b"}]}`
+  expect words(rack("abc"), json.decode<Job<Text>>(unlisted)) fails WrongState { depth: 1 }
+
+  // This one has already entered "a", and would search it again.
+  repeated = `{"is_start_due":false,"path":["a"],"untried":[{"depth":0,"choice":"a"}]}`
+  expect words(rack("abc"), json.decode<Job<Text>>(repeated)) fails WrongState { depth: 0 }
 }
 
 test "a job that contradicts itself can't be read" {
