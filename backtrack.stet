@@ -58,8 +58,7 @@ pub type Search<P: Problem + Owned> {
 
 // Begins a search of everything that can be reached from `start`, including `start` itself.
 pub fn Search.new(take start: P) -> Search<P> {
-  position = Job<P.Choice> { is_start_due: true, path: [], untried: [] }
-  var search = Search { state: start, position }
+  var search = Search.without_branches(start, true)
   search.add_branches()
   search
 }
@@ -74,34 +73,65 @@ pub fn Search.resume(take start: P, job: Job<P.Choice>) -> Search<P> fails Wrong
       and result.position.is_start_due == job.is_start_due
   }
 
-  position = Job<P.Choice> { is_start_due: job.is_start_due, path: [], untried: [] }
-  var search = Search { state: start, position }
+  var search = Search.without_branches(start, job.is_start_due)
   for depth in 0..=job.path.size {
     invariant identical(search.path(), job.path[..depth]) and search.position.untried.is_empty()
     invariant search.position.is_start_due == job.is_start_due
 
-    var needed = job.untried_at(depth).map(branch => branch.choice)
-    if depth < job.path.size { needed.push(job.path[depth]) }
-    if not lists_all(search.state, needed) {
+    if not search.lists_choices_of(job) {
       search.back_up_to(0)
       fail WrongState { depth }
     }
 
-    if depth < job.path.size and not search.try_to_enter(job.path[depth]) { break }
+    if depth == job.path.size or not search.try_to_enter(job.path[depth]) { break }
   }
 
-  reached = search.path().size
-  search.position.untried = job.untried.filter(branch => branch.depth <= reached)
+  search.adopt_branches(job)
   search
 }
 
-// Whether the state lists each choice, at least as often as it's needed. The order is ignored,
-// since a state that keeps its choices in a Set may list them in another order after an undo.
-fn lists_all<P: Problem>(state: P, needed: [P.Choice]) -> Bool {
-  var listed = List<P.Choice>(), spare = Map<P.Choice, Int>()
-  state.list_choices(edit listed)
-  for choice in listed { spare.increment(choice) }
-  for choice in needed { spare.get_or_insert(choice, 0) -= 1 }
+internal fn Search.without_branches(take state: P, is_start_due: Bool) -> Search<P> {
+  Search { state, position: Job<P.Choice> { is_start_due, path: [], untried: [] } }
+}
+
+// Whether the state lists all the choices that the job has at this depth.
+internal fn Search.lists_choices_of(self, job: Job<P.Choice>) -> Bool {
+  depth = @path().size
+  var needed = job.untried_at(depth).map(branch => branch.choice), listed = List<P.Choice>()
+  if depth < job.path.size { needed.push(job.path[depth]) }
+  @state.list_choices(edit listed)
+  has_all(listed, needed)
+}
+
+// Takes over the job's branches, as far down its path as this search has come.
+internal fn Search.adopt_branches(edit self, job: Job<P.Choice>) {
+  claim identical(@position.untried, job.untried.filter(branch => branch.depth <= @path().size))
+  claim if @path().size == job.path.size { identical(@position.untried, job.untried) }
+
+  reached = @path().size
+  @position.untried = job.untried.filter(branch => branch.depth <= reached)
+}
+
+// Whether each choice is listed at least as often as it's needed. The order is ignored, since a
+// state that keeps its choices in a Set may list them in another order after an undo.
+fn has_all<Choice: Key + Copy>(listed: [Choice], needed: [Choice]) -> Bool {
+  claim result == every choice in needed { needed.count_of(choice) <= listed.count_of(choice) }
+
+  var spare = Map<Choice, Int>()
+  for at, choice in listed {
+    invariant every c: Choice { (spare.get(c) else 0) == listed[..at].count_of(c) }
+
+    spare.increment(choice)
+  }
+
+  for at, choice in needed {
+    invariant every c: Choice {
+      (spare.get(c) else 0) == listed.count_of(c) - needed[..at].count_of(c)
+    }
+
+    spare.get_or_insert(choice, 0) -= 1
+  }
+
   spare.all((_, count) => count >= 0)
 }
 
@@ -180,7 +210,7 @@ internal fn Search.step(edit self) -> Bool {
 }
 
 // The only place where a choice is applied.
-fn Search.try_to_enter(edit self, take choice: P.Choice) -> Bool {
+internal fn Search.try_to_enter(edit self, take choice: P.Choice) -> Bool {
   proved require not @position.is_start_due
   claim identical(@position.routes(), (old @position).routes())
 

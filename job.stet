@@ -76,6 +76,8 @@ fn Job.add_branches(edit self, edit choices: List<Choice>) {
 }
 
 fn Job.untried_at(self, depth: Size) -> [Branch<Choice>] {
+  claim identical(result, @untried.filter(branch => branch.depth == depth))
+
   from = @untried.partition_point(branch => branch.depth < depth)
   to = @untried.partition_point(branch => branch.depth <= depth)
   @untried[from..to]
@@ -85,6 +87,12 @@ fn Job.untried_at(self, depth: Size) -> [Branch<Choice>] {
 // leads into it from the start. A route means the same in any job, whatever that job's path is.
 pub spec fn Job.routes(self) -> [Route<Choice>] {
   @untried.map(branch => Route { choices: @path[..branch.depth] + [branch.choice] })
+}
+
+// The choices that a job needs its state to list after the first `depth` choices of the path.
+pub spec fn Job.choices_at(self, depth: Int) -> [Choice] {
+  untried = @untried.filter(branch => branch.depth == depth).map(branch => branch.choice)
+  if 0 <= depth < @path.size { untried + [@path[depth]] } else { untried }
 }
 
 pub spec data Route<Choice: Owned> { choices: List<Choice> }

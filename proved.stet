@@ -9,7 +9,7 @@
 // the loop is written out again here, and `same as` proves that it does just what the real call
 // does.
 import random { Rng }
-import ./backtrack { Budget, Job, Outcome, ProbeCount, Problem, Route, Search }
+import ./backtrack { Budget, Job, Outcome, ProbeCount, Problem, Route, Search, WrongState }
 
 // Each state is named by the path that leads to it.
 pub data Puzzle {
@@ -173,17 +173,76 @@ pub fn split(edit search: Search<Walk>, puzzle: Puzzle, target: [Int]) -> Job<In
 }
 
 pub fn resume(puzzle: Puzzle, job: Job<Int>) -> Search<Walk> {
-  claim if succeeds { is_sound(result, puzzle) }
-  claim if succeeds and puzzle.allows_all(job.path) {
-    identical(result.position.routes(), job.routes())
+  claim same as real_resume
+
+  // A job is refused just if it has a choice that isn't listed, at any depth that can be reached.
+  claim succeeds == puzzle.lists_all_above(job, job.path.size + 1)
+  claim if fails WrongState { depth } {
+    puzzle.lists_all_above(job, depth) and not puzzle.lists_all_above(job, depth + 1)
+  }
+
+  claim if succeeds { is_sound(result, puzzle) and result.steps == 0 }
+  claim if succeeds and puzzle.allows_all(job.path) { identical(result.position, job) }
+
+  // Otherwise it stops above the first rejected choice, and drops only what's under that.
+  claim if succeeds {
+    reached = result.path().size
+    result.path().is_prefix_of(job.path)
+      and (reached == job.path.size or puzzle.rejected.has(job.path[..reached + 1]))
+      and result.position.untried == job.untried.filter(branch => branch.depth <= reached)
       and result.position.is_start_due == job.is_start_due
   }
 
-  search = Search.resume(Walk { puzzle }, job)
+  var search = Search.without_branches(Walk { puzzle }, job.is_start_due)
+  for depth in 0..=job.path.size {
+    invariant is_sound(search, puzzle) and puzzle.lists_all_above(job, depth)
+    invariant identical(search.path(), job.path[..depth]) and search.position.untried.is_empty()
+    invariant search.position.is_start_due == job.is_start_due and search.steps == 0
 
-  // With this step, the second claim follows quickly from the one on `Search.resume`.
-  prove if puzzle.allows_all(job.path) { not Search.try_to_enter returned false }
+    if not lists_choices_of(search, job) {
+      search.back_up_to(0)
+      fail WrongState { depth }
+    }
+
+    prove puzzle.lists_all_above(job, depth + 1)
+    if depth == job.path.size or not search.try_to_enter(job.path[depth]) { break }
+  }
+
+  spec reached = search.path().size
+  prove is_sound(search, puzzle) and identical(search.path(), job.path[..reached])
+  prove reached == job.path.size or puzzle.rejected.has(job.path[..reached + 1])
+  prove puzzle.lists_all_above(job, reached + 1)
+  prove every depth in reached + 1..=job.path.size { not puzzle.allows_all(job.path[..depth]) }
+  search.adopt_branches(job)
   search
+}
+
+fn lists_choices_of(search: Search<Walk>, job: Job<Int>) -> Bool {
+  proved require search.state.trail == search.path() and search.path().is_prefix_of(job.path)
+  claim result == search.state.puzzle.lists_at(job, search.path().size)
+
+  search.lists_choices_of(job)
+}
+
+fn real_resume(puzzle: Puzzle, job: Job<Int>) -> Search<Walk> {
+  Search.resume(Walk { puzzle }, job)
+}
+
+spec fn Puzzle.lists_all_above(self, job: Job<Int>, limit: Int) -> Bool {
+  every depth in 0..min(limit, job.path.size + 1) {
+    if @allows_all(job.path[..depth]) { @lists_at(job, depth) }
+  }
+}
+
+spec fn Puzzle.lists_at(self, job: Job<Int>, depth: Int) -> Bool {
+  opaque
+
+  require 0 <= depth <= job.path.size
+
+  needed = job.choices_at(depth)
+  every choice in needed {
+    needed.count_of(choice) <= @listed(job.path[..depth]).count_of(choice)
+  }
 }
 
 // Stopping gives the state back just as it was given, however long the path is.

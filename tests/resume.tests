@@ -1,6 +1,6 @@
-import backtrack { Job, Problem, Search, WrongState, unlimited }
+import backtrack { Branch, Job, Problem, Search, WrongState, unlimited }
 import bytes
-import json
+import json { Json }
 import ./maze { Maze, Shape, finish, plain_search }
 
 test "a search that's saved and resumed every few steps loses and repeats nothing" (
@@ -151,3 +151,22 @@ test "a refused job's path is undone before resume fails" {
   expect Search.resume(Climber { top: 2 }, job) fails WrongState { depth: 2 }
   expect Ladder.move.calls.map(call => call.args.rungs) == [1, 2, -2, -1]
 }
+
+test "a wrong choice is refused at any depth, on the path or off it" {
+  depth = each(0..100)
+  var path = List.filled_by(100, at => at + 1), untried = List<Branch<Int>>()
+  match each("unlisted on the path", "unlisted off it", "repeated") {
+    "unlisted on the path" => path[depth] = 0
+    "unlisted off it" => untried.push(Branch { depth, choice: 0 })
+    else => untried.push(Branch { depth, choice: path[depth] })
+  }
+
+  job = json.decode<Job<Int>>(json.encode(Forged { is_start_due: false, path, untried }))
+  expect Search.resume(Climber { top: 100 }, job) fails WrongState { depth: wrong }
+    and wrong == depth
+  expect Ladder.move.calls.map(call => call.args.rungs)
+    == path[..depth] + path[..depth].reversed().map(rung => -rung)
+}
+
+// Has a job's saved form, and none of its rules.
+data Forged is Json { is_start_due: Bool, path: List<Int>, untried: List<Branch<Int>> }
