@@ -73,6 +73,10 @@ pub fn Search.resume(take start: P, job: Job<P.Choice>) -> Search<P> fails Wrong
       and result.position.is_start_due == job.is_start_due
   }
 
+  // Before it fails, it undoes all that it has applied.
+  claim if fails { last Search.back_up_to(_, depth) returned _ and depth == 0 }
+  claim before Search.try_to_enter(_, _) { Search.back_up_to never called }
+
   var search = Search.without_branches(start, job.is_start_due)
   for depth in 0..=job.path.size {
     invariant identical(search.path(), job.path[..depth]) and search.position.untried.is_empty()
