@@ -8,49 +8,11 @@
 // The package's loops are generic, so their invariants can't speak of a puzzle. Where one has to,
 // the loop is written out again here, and `same as` proves that it does just what the real call
 // does.
+
+part proofs/puzzle, proofs/lemmas
+
 import random { Rng }
 import ./backtrack { Budget, Job, Outcome, ProbeCount, Problem, Route, Search, WrongState }
-
-// Each state is named by the path that leads to it.
-pub data Puzzle {
-  choices: Map<List<Int>, List<Int>>,
-  rejected: Set<List<Int>>,
-  solutions: Set<List<Int>>,
-}
-
-// It's misused if it enters a rejected state, or undoes any choice but its latest.
-pub data Walk { puzzle: Puzzle, trail: List<Int> = [], is_misused: Bool = false }
-
-pub Walk is Problem {
-  fn list_choices(self, edit choices: List<Int>) {
-    if @puzzle.choices.get(@trail) is some(listed) { choices.extend(listed) }
-  }
-
-  fn allows(self, choice: Int) -> Bool { not @puzzle.rejected.has(@trail + [choice]) }
-
-  fn apply(edit self, choice: Int) {
-    @trail.push(choice)
-    if @puzzle.rejected.has(@trail) { @is_misused = true }
-  }
-
-  fn undo(edit self, choice: Int) {
-    if @trail.pop() != choice { @is_misused = true }
-  }
-
-  fn is_solution(self) -> Bool { @puzzle.solutions.has(@trail) }
-}
-
-// Records the solutions that `run` shows it, and fails at any of them that's `unwelcome`. It's
-// misled if it's shown a path with a state that the path doesn't lead to.
-pub data Visitor { unwelcome: Set<List<Int>>, paths: List<List<Int>> = [], is_misled: Bool = false }
-
-pub data Unwelcome {}
-
-fn Visitor.visit(edit self, walk: Walk, path: [Int]) {
-  @paths.push(path)
-  if walk.trail != path { @is_misled = true }
-  if @unwelcome.has(path) { fail Unwelcome {} }
-}
 
 pub fn begin(puzzle: Puzzle, target: [Int]) -> Search<Walk> {
   claim is_sound(result, puzzle)
@@ -228,23 +190,6 @@ fn real_resume(puzzle: Puzzle, job: Job<Int>) -> Search<Walk> {
   Search.resume(Walk { puzzle }, job)
 }
 
-spec fn Puzzle.lists_all_above(self, job: Job<Int>, limit: Int) -> Bool {
-  every depth in 0..min(limit, job.path.size + 1) {
-    if @allows_all(job.path[..depth]) { @lists_at(job, depth) }
-  }
-}
-
-spec fn Puzzle.lists_at(self, job: Job<Int>, depth: Int) -> Bool {
-  opaque
-
-  require 0 <= depth <= job.path.size
-
-  needed = job.choices_at(depth)
-  every choice in needed {
-    needed.count_of(choice) <= @listed(job.path[..depth]).count_of(choice)
-  }
-}
-
 // Stopping gives the state back just as it was given, however long the path is.
 pub fn stop(take search: Search<Walk>, puzzle: Puzzle) -> Walk {
   proved require is_sound(search, puzzle)
@@ -273,69 +218,4 @@ pub fn estimate(search: Search<Walk>, probes: ProbeCount, edit rng: Rng, horizon
 pub proof fn finished_owes_nothing(puzzle: Puzzle, job: Job<Int>, target: [Int]) {
   require job.is_empty()
   claim puzzle.owed(job, target) == 0
-}
-
-// The state is where the search thinks it is, and has never been misused.
-spec fn is_sound(search: Search<Walk>, puzzle: Puzzle) -> Bool {
-  search.state.trail == search.position.path
-    and not search.state.is_misused
-    and identical(search.state.puzzle, puzzle)
-    and search.listed.is_empty()
-    and puzzle.allows_all(search.position.path)
-}
-
-spec fn Puzzle.allows_all(self, path: [Int]) -> Bool {
-  every depth in 1..=path.size { not @rejected.has(path[..depth]) }
-}
-
-// How often the plain recursive search of the state at `path` yields the target. It stops at the
-// target's depth, so that it ends.
-spec fn Puzzle.yields(self, path: [Int], target: [Int], levels: Int) -> Int {
-  decreases max(levels + 1, 0)
-
-  if levels < 0 { return 0 }
-  @yields_at(path, target) + @listed(path).sum(choice => {
-    if @rejected.has(path + [choice]) { 0 } else { @yields(path + [choice], target, levels - 1) }
-  })
-}
-
-spec fn Puzzle.yields_from(self, path: [Int], target: [Int]) -> Int {
-  @yields(path, target, target.size - path.size)
-}
-
-spec fn Puzzle.yields_at(self, path: [Int], target: [Int]) -> Int {
-  if path == target and @solutions.has(path) { 1 } else { 0 }
-}
-
-spec fn Puzzle.listed(self, path: [Int]) -> [Int] { @choices.get(path) else [] }
-
-// How often a job has yet to yield the target.
-spec fn Puzzle.owed(self, job: Job<Int>, target: [Int]) -> Int {
-  at_start = if job.is_start_due { @yields_at([], target) } else { 0 }
-  at_start + @owed_by(job.routes(), target)
-}
-
-spec fn Puzzle.owed_by(self, routes: [Route<Int>], target: [Int]) -> Int {
-  routes.sum(route => if @rejected.has(route.choices) {
-    0
-  } else {
-    @yields_from(route.choices, target)
-  })
-}
-
-spec fn Puzzle.children(self, path: [Int]) -> [Route<Int>] {
-  @listed(path).reversed().map(choice => Route { choices: path + [choice] })
-}
-
-// The last route is the next to be tried. Its children take its place, unless it's rejected.
-spec fn Puzzle.routes_after_step(self, job: Job<Int>) -> [Route<Int>] {
-  routes = job.routes()
-  if job.is_start_due or routes.is_empty() { return routes }
-  tried = routes[routes.size - 1].choices
-  routes[..routes.size - 1] + if @rejected.has(tried) { [] } else { @children(tried) }
-}
-
-proof fn children_add_up(puzzle: Puzzle, path: [Int], target: [Int]) {
-  claim puzzle.yields_from(path, target)
-    == puzzle.yields_at(path, target) + puzzle.owed_by(puzzle.children(path), target)
 }
