@@ -70,6 +70,10 @@ fn Job.add_branches(edit self, edit choices: List<Choice>) {
       + (old choices).reversed().map(choice => Route { choices: @path + [choice] }),
   )
   claim identical(@path, old @path) and @is_start_due == old @is_start_due and choices.is_empty()
+  claim identical(
+    @untried,
+    old @untried + (old choices).reversed().map(choice => Branch { depth: @path.size, choice }),
+  )
 
   depth = @path.size
   while choices.pop() is some(choice) { @untried.push(Branch { depth, choice }) }

@@ -12,7 +12,7 @@
 part proofs/puzzle, proofs/lemmas
 
 import random { Rng }
-import ./backtrack { Budget, Job, Outcome, ProbeCount, Problem, Route, Search, WrongState }
+import ./backtrack { Branch, Budget, Job, Outcome, ProbeCount, Problem, Route, Search, WrongState }
 
 pub fn begin(puzzle: Puzzle, target: [Int]) -> Search<Walk> {
   claim is_sound(result, puzzle)
@@ -21,6 +21,7 @@ pub fn begin(puzzle: Puzzle, target: [Int]) -> Search<Walk> {
 
   search = Search.new(Walk { puzzle })
   proof children_add_up(puzzle, [], target)
+  prove search.position.choices_at(0) == puzzle.listed([]).reversed()
   search
 }
 
@@ -42,7 +43,8 @@ pub fn step(edit search: Search<Walk>, puzzle: Puzzle, target: [Int]) -> Bool {
       route = before.routes()[before.untried.size - 1].choices
       rest = before.routes()[..before.untried.size - 1]
       prove identical(before.routes(), rest + [Route { choices: route }])
-      prove is_sound(search, puzzle)
+      prove is_in_step(search, puzzle)
+      trying_keeps_listed(puzzle, before, search.position)
       if puzzle.rejected.has(route) {
         prove not found
         prove identical(search.position.routes(), rest)
@@ -129,9 +131,16 @@ pub fn split(edit search: Search<Walk>, puzzle: Puzzle, target: [Int]) -> Job<In
   claim puzzle.owed(old search.position, target)
     == puzzle.owed(search.position, target)
       + if result is some(job) { puzzle.owed(job, target) } else { 0 }
-  claim if result is some(job) { puzzle.allows_all(job.path) }
+  claim if result is some(job) { puzzle.allows_all(job.path) and puzzle.lists_all(job) }
 
-  search.split()
+  spec whole = search.position
+  given = search.split()
+  proof if given is some(job) {
+    half_is_listed(puzzle, whole, job, 0)
+    half_is_listed(puzzle, whole, search.position, job.untried.size)
+  }
+
+  given
 }
 
 pub fn resume(puzzle: Puzzle, job: Job<Int>) -> Search<Walk> {
@@ -142,6 +151,9 @@ pub fn resume(puzzle: Puzzle, job: Job<Int>) -> Search<Walk> {
   claim if fails WrongState { depth } {
     puzzle.lists_all_above(job, depth) and not puzzle.lists_all_above(job, depth + 1)
   }
+
+  // So a sound search's position is always accepted, and so is a job that it gives away.
+  claim if puzzle.lists_all(job) { succeeds }
 
   claim if succeeds { is_sound(result, puzzle) and result.steps == 0 }
   claim if succeeds and puzzle.allows_all(job.path) { identical(result.position, job) }
@@ -157,7 +169,7 @@ pub fn resume(puzzle: Puzzle, job: Job<Int>) -> Search<Walk> {
 
   var search = Search.without_branches(Walk { puzzle }, job.is_start_due)
   for depth in 0..=job.path.size {
-    invariant is_sound(search, puzzle) and puzzle.lists_all_above(job, depth)
+    invariant is_in_step(search, puzzle) and puzzle.lists_all_above(job, depth)
     invariant identical(search.path(), job.path[..depth]) and search.position.untried.is_empty()
     invariant search.position.is_start_due == job.is_start_due and search.steps == 0
 
@@ -171,11 +183,13 @@ pub fn resume(puzzle: Puzzle, job: Job<Int>) -> Search<Walk> {
   }
 
   spec reached = search.path().size
-  prove is_sound(search, puzzle) and identical(search.path(), job.path[..reached])
+  prove is_in_step(search, puzzle) and identical(search.path(), job.path[..reached])
   prove reached == job.path.size or puzzle.rejected.has(job.path[..reached + 1])
   prove puzzle.lists_all_above(job, reached + 1)
   prove every depth in reached + 1..=job.path.size { not puzzle.allows_all(job.path[..depth]) }
   search.adopt_branches(job)
+  prove every depth in 0..=reached { puzzle.lists_at(job, depth) }
+  proof top_is_listed(puzzle, job, search.position)
   search
 }
 
@@ -202,8 +216,8 @@ pub fn stop(take search: Search<Walk>, puzzle: Puzzle) -> Walk {
 }
 
 fn abandon(edit search: Search<Walk>, puzzle: Puzzle) {
-  proved require is_sound(search, puzzle)
-  claim is_sound(search, puzzle) and search.path().is_empty()
+  proved require is_in_step(search, puzzle)
+  claim is_in_step(search, puzzle) and search.path().is_empty()
 
   search.abandon()
 }

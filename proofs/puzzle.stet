@@ -43,8 +43,13 @@ fn Visitor.visit(edit self, walk: Walk, path: [Int]) {
   if @unwelcome.has(path) { fail Unwelcome {} }
 }
 
-// The state is where the search thinks it is, and has never been misused.
+// What every call keeps true of a search.
 spec fn is_sound(search: Search<Walk>, puzzle: Puzzle) -> Bool {
+  is_in_step(search, puzzle) and puzzle.lists_all(search.position)
+}
+
+// The state is where the search thinks it is, and has never been misused.
+spec fn is_in_step(search: Search<Walk>, puzzle: Puzzle) -> Bool {
   search.state.trail == search.position.path
     and not search.state.is_misused
     and identical(search.state.puzzle, puzzle)
@@ -101,6 +106,17 @@ spec fn Puzzle.routes_after_step(self, job: Job<Int>) -> [Route<Int>] {
   if job.is_start_due or routes.is_empty() { return routes }
   tried = routes[routes.size - 1].choices
   routes[..routes.size - 1] + if @rejected.has(tried) { [] } else { @children(tried) }
+}
+
+// The branches that a step adds once it has entered `path`.
+spec fn Puzzle.branches(self, path: [Int]) -> [Branch<Int>] {
+  require path.size <= 1 << 48
+
+  @listed(path).reversed().map(choice => Branch { depth: path.size, choice })
+}
+
+spec fn Puzzle.lists_all(self, job: Job<Int>) -> Bool {
+  every depth in 0..=job.path.size { @lists_at(job, depth) }
 }
 
 // Whether the puzzle lists the job's choices at each depth that's less than `limit`, and that no
