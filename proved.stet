@@ -14,6 +14,34 @@ part proofs/puzzle, proofs/lemmas
 import random { Rng }
 import ./backtrack { Branch, Budget, Job, Outcome, ProbeCount, Problem, Route, Search, WrongState }
 
+// A turn picks any job that's waiting, runs it for a while, and may split what's left.
+pub data Turn { pick: Size, budget: Budget, should_split: Bool }
+
+pub data Pool { jobs: List<Job<Int>>, visitor: Visitor }
+
+// However a search is paused, resumed and split, its pieces together yield each solution just as
+// often as the plain recursive search does. The claims on each call, below, add up to this.
+pub fn share_out(puzzle: Puzzle, turns: [Turn], unwelcome: Set<List<Int>>, target: [Int]) -> Pool {
+  claim succeeds
+    and result.visitor.paths.count_of(target) + result.jobs.sum(job => puzzle.owed(job, target))
+      == puzzle.yields_from([], target)
+
+  var jobs: List<Job<Int>> = [begin(puzzle, target).position], visitor = Visitor { unwelcome }
+  for turn in turns {
+    invariant every job in jobs { puzzle.allows_all(job.path) and puzzle.lists_all(job) }
+    invariant visitor.paths.count_of(target) + jobs.sum(job => puzzle.owed(job, target))
+      == puzzle.yields_from([], target)
+
+    if turn.pick >= jobs.size { continue }
+    var search = resume(puzzle, jobs.remove(turn.pick))
+    run(edit search, turn.budget, edit visitor, puzzle, target) catch _ {}
+    if turn.should_split and split(edit search, puzzle, target) is some(given) { jobs.push(given) }
+    if not search.is_finished() { jobs.push(search.position) }
+  }
+
+  Pool { jobs, visitor }
+}
+
 pub fn begin(puzzle: Puzzle, target: [Int]) -> Search<Walk> {
   claim is_sound(result, puzzle)
   claim puzzle.owed(result.position, target) == puzzle.yields_from([], target)
