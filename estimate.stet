@@ -52,11 +52,22 @@ fn Search.average_probe<P: Problem + Owned + Copy>(
     scout.probe(branch.choice, edit rng, horizon, edit total)
   }
 
-  scout.back_up_to(0)
+  scout.return_to(@path())
   count = F64(branches.size)
   Estimate {
     steps: total.steps / F64(probes) * count,
     solutions: total.solutions / F64(probes) * count,
+  }
+}
+
+// Undoes the probes, and puts the search's own choices back in force. The copy is about to be
+// dropped, but `apply` and `undo` may also change something outside it, which the search shares.
+fn Search.return_to(edit self, path: [P.Choice]) {
+  proved require not @position.is_start_due and @position.untried.is_empty()
+
+  @back_up_to(0)
+  for choice in path {
+    if not @try_to_enter(choice) { return }
   }
 }
 
