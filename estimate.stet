@@ -31,9 +31,6 @@ pub fn Search.estimate<P: Problem + Owned + Copy>(
   estimate
 }
 
-// Each probe draws its branch from its own equal share of the stack, so that every branch is as
-// likely as any other and none is passed over by bad luck. They go from the deepest branch to the
-// shallowest, so the copy only ever has to back up.
 fn Search.average_probe<P: Problem + Owned + Copy>(
   self,
   probes: ProbeCount,
@@ -41,18 +38,11 @@ fn Search.average_probe<P: Problem + Owned + Copy>(
   horizon: Int,
 ) -> Estimate {
   branches = @position.untried.filter(branch => branch.depth < horizon)
-  var total = Estimate { steps: 0.0, solutions: 0.0 }
-  if branches.is_empty() { return total }
+  if branches.is_empty() { return Estimate { steps: 0.0, solutions: 0.0 } }
 
   position = Job<P.Choice> { is_start_due: false, path: @position.path, untried: [] }
   var scout = Search { state: @state, position }
-  for share in reverse 0..probes {
-    branch = branches[(share * branches.size + rng.below(branches.size)) / probes]
-    scout.back_up_to(branch.depth)
-    scout.probe(branch.choice, edit rng, horizon, edit total)
-  }
-
-  scout.return_to(@path())
+  total = scout.add_up_probes(branches, probes, edit rng, horizon)
   count = F64(branches.size)
   Estimate {
     steps: total.steps / F64(probes) * count,
@@ -60,9 +50,33 @@ fn Search.average_probe<P: Problem + Owned + Copy>(
   }
 }
 
+// Each probe draws its branch from its own equal share of the stack, so that every branch is as
+// likely as any other and none is passed over by bad luck. They go from the deepest branch to the
+// shallowest, so between probes the copy only ever has to back up.
+internal fn Search.add_up_probes(
+  edit self,
+  branches: [Branch<P.Choice>],
+  probes: ProbeCount,
+  edit rng: Rng,
+  horizon: Int,
+) -> Estimate {
+  proved require not @position.is_start_due and @position.untried.is_empty()
+
+  path = copy @path()
+  var total = Estimate { steps: 0.0, solutions: 0.0 }
+  for share in reverse 0..probes {
+    branch = branches[(share * branches.size + rng.below(branches.size)) / probes]
+    @back_up_to(branch.depth)
+    @probe(branch.choice, edit rng, horizon, edit total)
+  }
+
+  @return_to(path)
+  total
+}
+
 // Undoes the probes, and puts the search's own choices back in force. The copy is about to be
 // dropped, but `apply` and `undo` may also change something outside it, which the search shares.
-fn Search.return_to(edit self, path: [P.Choice]) {
+internal fn Search.return_to(edit self, path: [P.Choice]) {
   proved require not @position.is_start_due and @position.untried.is_empty()
 
   @back_up_to(0)
@@ -72,7 +86,7 @@ fn Search.return_to(edit self, path: [P.Choice]) {
 }
 
 // Adds one guess at the work in the branch that `first` leads to.
-fn Search.probe(
+internal fn Search.probe(
   edit self,
   take first: P.Choice,
   edit rng: Rng,

@@ -12,7 +12,9 @@
 part proofs/puzzle, proofs/lemmas
 
 import random { Rng }
-import ./backtrack { Branch, Budget, Job, Outcome, ProbeCount, Problem, Route, Search, WrongState }
+import ./backtrack {
+  Branch, Budget, Estimate, Job, Outcome, ProbeCount, Problem, Route, Search, WrongState,
+}
 
 // A turn picks any job that's waiting, runs it for a while, and may split what's left.
 pub data Turn { pick: Size, budget: Budget, should_split: Bool }
@@ -250,11 +252,93 @@ fn abandon(edit search: Search<Walk>, puzzle: Puzzle) {
   search.abandon()
 }
 
-// A probe applies only a choice that has just been allowed.
-pub fn estimate(search: Search<Walk>, probes: ProbeCount, edit rng: Rng, horizon: Size?) {
+pub fn estimate(
+  search: Search<Walk>,
+  puzzle: Puzzle,
+  probes: ProbeCount,
+  edit rng: Rng,
+  horizon: Size?,
+) {
+  proved require is_sound(search, puzzle)
+
+  // A probe applies only a choice that has just been allowed.
   claim before Walk.apply(_, choice) { last Walk.allows(_, choice) returned true }
 
+  // Only `add_up_probes` applies or undoes a choice, and it starts where the search is.
+  claim never uses Search.try_to_enter except [Search.add_up_probes]
+  claim never uses Search.back_up_to except [Search.add_up_probes]
+  claim before Search<Walk>.add_up_probes(scout, _, _, _, _) {
+    is_scout(scout, puzzle) and identical(scout.state, search.state)
+  }
+
   _ = search.estimate(probes, edit rng, horizon)
+}
+
+// All that the probes apply is undone, in reverse order, and the state ends as it began.
+pub fn add_up_probes(
+  edit scout: Search<Walk>,
+  branches: [Branch<Int>],
+  probes: ProbeCount,
+  edit rng: Rng,
+  horizon: Int,
+  puzzle: Puzzle,
+) -> Estimate {
+  proved require is_scout(scout, puzzle)
+  claim same as real_add_up_probes
+  claim identical(scout.state, old scout.state)
+
+  path = copy scout.path()
+  var total = Estimate { steps: 0.0, solutions: 0.0 }
+  for share in reverse 0..probes {
+    invariant is_scout(scout, puzzle)
+
+    branch = branches[(share * branches.size + rng.below(branches.size)) / probes]
+    back_up_to(edit scout, branch.depth, puzzle)
+    probe(edit scout, branch.choice, edit rng, horizon, edit total, puzzle)
+  }
+
+  return_to(edit scout, path, puzzle)
+  total
+}
+
+fn real_add_up_probes(
+  edit scout: Search<Walk>,
+  branches: [Branch<Int>],
+  probes: ProbeCount,
+  edit rng: Rng,
+  horizon: Int,
+) -> Estimate {
+  proved require is_scout(scout, scout.state.puzzle)
+
+  scout.add_up_probes(branches, probes, edit rng, horizon)
+}
+
+fn back_up_to(edit scout: Search<Walk>, depth: Size, puzzle: Puzzle) {
+  proved require is_scout(scout, puzzle)
+  claim is_scout(scout, puzzle)
+
+  scout.back_up_to(depth)
+}
+
+fn probe(
+  edit scout: Search<Walk>,
+  first: Int,
+  edit rng: Rng,
+  horizon: Int,
+  edit total: Estimate,
+  puzzle: Puzzle,
+) {
+  proved require is_scout(scout, puzzle)
+  claim is_scout(scout, puzzle)
+
+  scout.probe(first, edit rng, horizon, edit total)
+}
+
+fn return_to(edit scout: Search<Walk>, path: [Int], puzzle: Puzzle) {
+  proved require is_scout(scout, puzzle) and puzzle.allows_all(path)
+  claim is_scout(scout, puzzle) and scout.path() == path
+
+  scout.return_to(path)
 }
 
 pub proof fn finished_owes_nothing(puzzle: Puzzle, job: Job<Int>, target: [Int]) {

@@ -57,6 +57,11 @@ spec fn is_in_step(search: Search<Walk>, puzzle: Puzzle) -> Bool {
     and puzzle.allows_all(search.position.path)
 }
 
+// A copy of a search's state and path, without its work, for probes to use.
+spec fn is_scout(search: Search<Walk>, puzzle: Puzzle) -> Bool {
+  is_in_step(search, puzzle) and search.is_finished()
+}
+
 spec fn Puzzle.allows_all(self, path: [Int]) -> Bool {
   every depth in 1..=path.size { not @rejected.has(path[..depth]) }
 }
