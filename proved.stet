@@ -119,6 +119,9 @@ fn real_next(edit search: Search<Walk>, budget: Budget) -> Outcome {
   claim (result is :found) == (Search.step returned true)
   claim before Search.step(_) { not Search.step returned true }
 
+  // It asks just before it applies a choice, so it obeys a bound that has tightened since.
+  claim before Walk.apply(_, choice) { last Walk.allows(_, choice) returned true }
+
   search.next(budget)
 }
 
@@ -162,6 +165,14 @@ pub fn split(edit search: Search<Walk>, puzzle: Puzzle, target: [Int]) -> Job<In
     == puzzle.owed(search.position, target)
       + if result is some(job) { puzzle.owed(job, target) } else { 0 }
   claim if result is some(job) { puzzle.allows_all(job.path) and puzzle.lists_all(job) }
+
+  // It gives work whenever there are two branches, and that work comes after all that's kept.
+  claim (result is none) == (old search.position.untried.size < 2)
+  claim if result is some(job) {
+    identical(job.routes() + search.position.routes(), (old search.position).routes())
+  }
+
+  claim search.steps == old search.steps
 
   spec whole = search.position
   given = search.split()
@@ -231,7 +242,17 @@ fn lists_choices_of(search: Search<Walk>, job: Job<Int>) -> Bool {
 }
 
 fn real_resume(puzzle: Puzzle, job: Job<Int>) -> Search<Walk> {
+  claim before Walk.apply(_, choice) { last Walk.allows(_, choice) returned true }
+
   Search.resume(Walk { puzzle }, job)
+}
+
+// Rejecting more choices leaves the search's work and its place as they were.
+pub fn tighten(edit search: Search<Walk>, rejected: [Int]) {
+  claim identical(search.position, old search.position) and search.steps == old search.steps
+  claim search.state.trail == old search.state.trail and search.state.puzzle.rejected.has(rejected)
+
+  search.edit_state(walk => { _ = walk.puzzle.rejected.add(rejected) })
 }
 
 // Stopping gives the state back just as it was given, however long the path is.
