@@ -49,6 +49,43 @@ fn is_mean_near(samples: [F64], exact: Int) -> Bool {
   (samples.sum() / F64(samples.size) - F64(exact)).abs() <= 0.06 * F64(exact)
 }
 
+test "it's exact for an even tree, however deep or wide, and at any horizon" (seed: Int) {
+  (length, base) = each((4, 3), (150, 3), (3, 300))
+  horizon = each(1, 3, 4, 149, 150, 151)
+  var steps = 1.0, codes = 1.0, rng = random.new(seed)
+  for depth in 0..min(length, horizon) {
+    steps += codes * F64(base)
+    codes *= F64(if depth == 0 { base } else { base - 1 })
+  }
+
+  solutions = if length <= horizon { codes } else { 0.0 }
+  estimate = Search.new(Code { length, base }).estimate(2, edit rng, horizon)
+  expect (estimate.steps - steps).abs() <= 1e-9 * steps
+  expect (estimate.solutions - solutions).abs() <= 1e-9 * solutions
+}
+
+// A corridor of single choices that ends in 40 choices, just one of which is a solution.
+data Needle { corridor: Int, prize: Int, trail: List<Int> = [] }
+
+Needle is Problem {
+  fn list_choices(self, edit choices: List<Int>) {
+    if @trail.size < @corridor { choices.push(-1) }
+    if @trail.size == @corridor { choices.extend(List.filled_by(40, choice => choice)) }
+  }
+
+  fn apply(edit self, choice: Int) { @trail.push(choice) }
+  fn undo(edit self, _choice: Int) { _ = @trail.pop() }
+  fn is_solution(self) -> Bool { @trail.last() == @prize }
+}
+
+// The tolerance is over three standard deviations.
+test "every one of many choices is as likely to be probed, at any depth" {
+  search = Search.new(Needle { corridor: each(0, 1, 30), prize: each(0, 17, 39) })
+  var rng = random.new(1)
+  mean = List.filled_by(10_000, _ => search.estimate(1, edit rng).solutions).sum() / 10_000.0
+  expect (mean - 1.0).abs() < 0.2
+}
+
 test "estimating doesn't disturb the search" (shape: Shape, budget: u8, seed: Int) {
   var search = Search.new(Maze { shape }), rng = random.new(seed), solutions = List<List<Int>>()
   search.run(budget, (_, path) => solutions.push(path))
