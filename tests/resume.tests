@@ -1,5 +1,5 @@
 import backtrack { Branch, Job, Problem, Search, WrongState, unlimited }
-import bytes
+import bytes { Bytes }
 import json { Json }
 import ./maze { Maze, Shape, finish, plain_search }
 
@@ -169,4 +169,28 @@ test "a wrong choice is refused at any depth, on the path or off it" {
 }
 
 // Has a job's saved form, and none of its rules.
-data Forged is Json { is_start_due: Bool, path: List<Int>, untried: List<Branch<Int>> }
+data Forged { is_start_due: Bool, path: List<Int>, untried: List<Branch<Int>> }
+
+Forged is Json
+Forged is Bytes
+
+test "a job is read, as JSON or as bytes, just if it doesn't contradict itself" (
+  is_start_due: Bool,
+  length: u8,
+  depths: List<u8>,
+) {
+  path = List.filled(Int(length) % 6, 0)
+  var untried = depths.map(depth => Branch { depth: Int(depth) % 5, choice: 1 })
+  if each(false, true) { untried.sort_by(branch => branch.depth) }
+  is_valid = untried.map(branch => branch.depth).is_sorted()
+    and untried.all(branch => branch.depth <= path.size)
+    and (path.is_empty() or not is_start_due)
+
+  forged = Forged { is_start_due, path, untried }
+  from_json = json.try_decode<Job<Int>>(json.encode(forged))
+  expect (from_json is not none) == is_valid
+  expect bytes.try_decode<Job<Int>>(bytes.encode(forged)) == from_json
+  if from_json is some(job) {
+    expect job.is_start_due == is_start_due and job.path == path and job.untried == untried
+  }
+}
