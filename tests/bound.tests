@@ -44,3 +44,40 @@ test "an estimate doesn't enter the search's own path again once a bound rejects
   expect search.path() == [4, 1, 1] and search.state.owed == 0
   expect search.next(unlimited) == :found and search.path() == [3, 3]
 }
+
+// The recursive branch and bound that everyone writes. It adds each payment that beats the last.
+fn plain_payments(coins: [Int], owed: Int, paid: [Int], edit payments: List<List<Int>>) {
+  if owed == 0 { payments.push(paid) }
+  for coin in coins.filter(coin => coin <= owed) {
+    best = payments.last()?.size else 99
+    if paid.size + 1 < best {
+      plain_payments(coins, owed - coin, paid + [coin], edit payments)
+    }
+  }
+}
+
+type Coin = Int where 1 <= it <= 6
+type Coins = List<Coin> where it.size <= 3
+
+test "it agrees with a recursive branch and bound, however often it's resumed" (
+  denominations: Coins,
+  amount: u8,
+) {
+  coins = denominations.map(coin => Int(coin))
+  owed = Int(amount) % 13
+  budget = each(1, 2, 7, unlimited)
+  var search = Search.new(Purse { coins, owed }), payments = List<List<Int>>()
+  while not search.is_finished() {
+    if search.next(budget) is :found {
+      payments.push(search.path())
+      search.edit_state(purse => purse.best = purse.paid)
+    }
+
+    job = search.position
+    search = Search.resume(search.stop(), job)
+  }
+
+  var expected = List<List<Int>>()
+  plain_payments(coins, owed, [], edit expected)
+  expect payments == expected
+}
