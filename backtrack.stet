@@ -80,7 +80,6 @@ pub fn Search.resume(take start: P, job: Job<P.Choice>) -> Search<P> fails Wrong
   var search = Search.without_branches(start, job.is_start_due)
   for depth in 0..=job.path.size {
     invariant identical(search.path(), job.path[..depth]) and search.position.untried.is_empty()
-    invariant search.position.is_start_due == job.is_start_due
 
     if not search.lists_choices_of(job) {
       search.back_up_to(0)

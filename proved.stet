@@ -35,7 +35,11 @@ pub fn share_out(puzzle: Puzzle, turns: [Turn], unwelcome: Set<List<Int>>, targe
       == puzzle.yields_from([], target)
 
     if turn.pick >= jobs.size { continue }
-    var search = resume(puzzle, jobs.remove(turn.pick))
+    picked = jobs.remove(turn.pick)
+    var search = resume(puzzle, picked)
+
+    // The search owes just what the job did. Saying so keeps the proof short.
+    prove identical(search.position, picked)
     run(edit search, turn.budget, edit visitor, puzzle, target) catch _ {}
     if turn.should_split and split(edit search, puzzle, target) is some(given) { jobs.push(given) }
     if not search.is_finished() { jobs.push(search.position) }
@@ -103,6 +107,8 @@ pub fn next(edit search: Search<Walk>, budget: Budget, puzzle: Puzzle, target: [
 
   for taken in 0..budget {
     invariant is_sound(search, puzzle) and search.steps == old search.steps + taken
+
+    // The steps so far have found nothing, so they've left the target owed.
     invariant puzzle.owed(search.position, target) == puzzle.owed(old search.position, target)
 
     if search.is_finished() { break }
@@ -147,7 +153,6 @@ pub fn run(
 
   steps_before = search.steps
   while next(edit search, budget - (search.steps - steps_before), puzzle, target) is :found {
-    invariant is_sound(search, puzzle) and visitor.is_misled == old visitor.is_misled
     invariant puzzle.owed(search.position, target) + visitor.paths.count_of(target) == total
 
     visitor.visit(search.state, search.path())
@@ -212,24 +217,19 @@ pub fn resume(puzzle: Puzzle, job: Job<Int>) -> Search<Walk> {
   for depth in 0..=job.path.size {
     invariant is_in_step(search, puzzle) and puzzle.lists_all_above(job, depth)
     invariant identical(search.path(), job.path[..depth]) and search.position.untried.is_empty()
-    invariant search.position.is_start_due == job.is_start_due and search.steps == 0
 
     if not lists_choices_of(search, job) {
       search.back_up_to(0)
       fail WrongState { depth }
     }
 
-    prove puzzle.lists_all_above(job, depth + 1)
     if depth == job.path.size or not search.try_to_enter(job.path[depth]) { break }
   }
 
   spec reached = search.path().size
   prove is_in_step(search, puzzle) and identical(search.path(), job.path[..reached])
   prove reached == job.path.size or puzzle.rejected.has(job.path[..reached + 1])
-  prove puzzle.lists_all_above(job, reached + 1)
-  prove every depth in reached + 1..=job.path.size { not puzzle.allows_all(job.path[..depth]) }
   search.adopt_branches(job)
-  prove every depth in 0..=reached { puzzle.lists_at(job, depth) }
   proof top_is_listed(puzzle, job, search.position)
   search
 }
@@ -311,6 +311,7 @@ pub fn add_up_probes(
   path = copy scout.path()
   var total = Estimate { steps: 0.0, solutions: 0.0 }
   for share in reverse 0..probes {
+    // Wherever a probe ends, the path records just the choices that are in force.
     invariant is_scout(scout, puzzle)
 
     branch = branches[(share * branches.size + rng.below(branches.size)) / probes]

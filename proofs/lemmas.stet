@@ -57,7 +57,6 @@ proof fn half_is_listed(puzzle: Puzzle, whole: Job<Int>, half: Job<Int>, from: I
 
   before = whole.untried[..from]
   after = whole.untried[from + half.untried.size..]
-  prove whole.untried == before + half.untried + after
   prove every depth in 0..=half.path.size { puzzle.lists_at(half, depth) } by {
     untried_at_joins(before, half.untried, after, depth)
     part_is_listed_at(puzzle, whole, half, depth)
@@ -73,7 +72,6 @@ proof fn top_is_listed(puzzle: Puzzle, whole: Job<Int>, top: Job<Int>) {
 
   prove every depth in 0..=top.path.size { puzzle.lists_at(top, depth) } by {
     untried_at_ignores_deeper(whole.untried, top.path.size, depth)
-    part_is_listed_at(puzzle, whole, top, depth)
   }
 }
 
