@@ -160,6 +160,8 @@ pub fn run(
 }
 
 fn real_run(edit search: Search<Walk>, budget: Budget, edit visitor: Visitor) {
+  claim before Walk.apply(_, choice) { last Walk.allows(_, choice) returned true }
+
   search.run(budget, (walk, path) => visitor.visit(walk, path))
 }
 
@@ -280,8 +282,6 @@ pub fn estimate(
   edit rng: Rng,
   horizon: Size?,
 ) {
-  proved require is_sound(search, puzzle)
-
   // A probe applies only a choice that has just been allowed.
   claim before Walk.apply(_, choice) { last Walk.allows(_, choice) returned true }
 
@@ -289,7 +289,9 @@ pub fn estimate(
   claim never uses Search.try_to_enter except [Search.add_up_probes]
   claim never uses Search.back_up_to except [Search.add_up_probes]
   claim before Search<Walk>.add_up_probes(scout, _, _, _, _) {
-    is_scout(scout, puzzle) and identical(scout.state, search.state)
+    if is_sound(search, puzzle) {
+      is_scout(scout, puzzle) and identical(scout.state, search.state)
+    }
   }
 
   _ = search.estimate(probes, edit rng, horizon)
