@@ -5,7 +5,7 @@
   silently lose answers to problems such as "every subset that fits". To stop, list no choices.
 - SPEC.md doesn't say what to do when a job's own path is rejected by the time that it's resumed,
   as when a bound has tightened. The work under that choice is dropped, as any rejected branch is,
-  and it isn't an error. The job's choices under it aren't checked, since that would mean entering it.
+  and it isn't an error. The choices under it aren't checked, since that would mean entering it.
 - Rules 3 and 6 can conflict if `apply` and `undo` change something outside the state. An estimate
   undoes the search's path on a copy, and then applies it again. If a choice on that path has since
   been rejected, rule 3 wins: it isn't applied again, so what's outside is left short of the path.
@@ -25,5 +25,5 @@
 - A job that's given away comes after all the work that's kept, so putting each job's solutions just
   after its giver's restores the order of the unsplit search.
 - If `run`'s `visit` fails, that solution counts as yielded, and the search stays on it.
-- A resumed search counts its `steps` from 0.
+- A resumed search counts its `steps` from 0, and has all of the job's path in force.
 - An estimate that's too large for a float is infinite.

@@ -94,22 +94,47 @@ and run `tmp/queens 14`, which takes 378 million steps, and under 2 seconds on f
   start that lists the same choices.
 - **An estimate is right on average,** but is usually too low if most of the work is in a few rare
   branches. If a path may never end, pass `horizon:` to count only that many choices deep.
+- **If `apply` changes something outside your state,** a probe changes it too, and then puts it back.
+  It can't if a bound now rejects the search's own path, so don't ask for an estimate then.
 
 ## What's proved
-These are proved in proved.stet for a problem that's given as tables of choices, rejections and
-solutions, which can stand for any finite search whose functions keep to the rules above.
-- A new search has exactly the solutions of a plain recursive search left to yield. Each step either
-  yields one of them, which is then no longer left, or leaves them all. `next` reports each solution
-  that a step arrives at, and no others. A finished search has none left.
-- A split shares out the solutions that are left, and neither loses nor repeats one. A job from a
-  search of the same problem has the same work once it's resumed, if `resume` accepts it.
-- A step, a stop and a successful resume undo only the latest choice in force, and never enter a
-  rejected branch. A stop undoes every choice. A probe applies only a choice that was just allowed.
-- `next` and `run` never take more steps than their budget. They pause only once it's used up.
+These are proved in proved.stet, of the calls that you make, for any budget and any depth.
+- **Each solution is yielded exactly once.** However you interleave `resume`, `run` and `split`, the
+  solutions visited and those still left in the jobs are just those of a plain recursive search, and
+  a finished job has none left. That holds even if `visit` fails. `next` loses and repeats none either.
+- **Every step does work.** It looks at the start, or tries the next branch in depth-first order. A
+  split gives work away whenever two branches are left, and it comes after all the work that's kept.
+- **Choices are undone in reverse order.** `stop` gives back the state that you began with, and a
+  `next` that returns `:finished` has undone every choice.
+- **A rejected branch is never entered.** A search, a resume and a probe apply only a choice that
+  `allows` has just accepted, even if a bound has tightened since it was listed.
+- **`next` and `run` keep to their budget,** and pause only once it's used up.
+- **`resume` refuses a job just if the state doesn't list one of its choices** as often as the job has
+  it. It names the first such depth, and backs up to the start before it fails. It accepts every job
+  that a search of the same problem makes, and then has exactly that position. If a choice on the
+  path is now rejected, it drops just the work under that, and doesn't check it.
+- **An estimate undoes its probes,** in reverse order, and ends with the search's own choices in force.
+
+### Where the proofs stop
+- They're about a problem that's given as tables of choices, rejections and solutions. That can stand
+  for any finite search whose functions keep to the rules above and list choices in a fixed order.
+- The tables don't change during a search. Once a bound rejects more, all that's proved is that
+  `edit_state` leaves the position alone, that `allows` is obeyed, and that the budget is kept.
+- They're about calls that return. They don't show that a call ends, or that it doesn't panic.
+- proved.stet repeats the loops of `next`, `run`, `resume` and the probes, and proves that each copy
+  does just what the real one does. If you change one of those loops, change its copy too.
+
+## What's checked at run time
+A job that's read from JSON or bytes is refused if it contradicts itself: if it has a branch beyond
+its path, branches out of order, or a path while its start is still due. The jobs that the package
+makes are proved not to. A negative budget, or fewer than one probe, is a panic.
 
 ## What's only tested
-The proofs take one step at a time. That whole runs of `next` and `run` end, and yield what a
-recursive search does in its order, is tested on random trees with random pauses, splits and saves.
-So is that `resume` accepts every real job. The saved forms, refusing a wrong job, bounds that
-change, the order in which a probe undoes, and the estimates' values are only tested.
-test/large.stet runs a search that's a million choices deep, and one that's a million wide.
+- That whole runs end, yield solutions in a recursive search's order, and take the same steps however
+  they're paused, split and saved. That's tested on random trees.
+- That a job reads back from JSON and bytes as it was written, and that one which contradicts itself
+  doesn't.
+- Branch and bound, against a recursive version, and states that list their choices in a varying order.
+- The estimates' values, and that they're right on average.
+- test/large.stet runs a search that's a million choices deep, one that's a million wide, and one
+  call of 33 million steps.
