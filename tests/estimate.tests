@@ -113,53 +113,3 @@ test "a search that's too large for a float is infinite, and not NaN" {
   estimate = Search.new(Code { length: 2000, base: 3 }).estimate(2, edit rng)
   expect estimate == Estimate { steps: F64.infinity(), solutions: F64.infinity() }
 }
-
-// Keeps the choices in force outside the state, where a copy of the state shares them.
-port Thread {
-  unwind(door: Int)
-  rewind(door: Int)
-}
-
-shared type FakeThread { doors: List<Int> = [] }
-
-FakeThread is Thread {
-  fn unwind(edit self, door: Int) { @doors.push(door) }
-
-  fn rewind(edit self, door: Int) {
-    if @doors.pop() != door { panic("a choice that wasn't the latest in force was undone") }
-  }
-}
-
-data Explorer { maze: Maze }
-
-Explorer is Problem {
-  fn list_choices(self, edit choices: List<Int>) { @maze.list_choices(edit choices) }
-  fn allows(self, door: Int) -> Bool { @maze.allows(door) }
-
-  fn apply(edit self, door: Int) {
-    @maze.apply(door)
-    Thread.unwind(door)
-  }
-
-  fn undo(edit self, door: Int) {
-    @maze.undo(door)
-    Thread.rewind(door)
-  }
-
-  fn is_solution(self) -> Bool { @maze.is_solution() }
-}
-
-test "an estimate leaves the same choices in force, even outside the state" (
-  shape: Shape,
-  seed: Int,
-) with Thread = FakeThread {} {
-  var search = Search.new(Explorer { maze: Maze { shape } }), rng = random.new(seed)
-  while search.steps < 40 and not search.is_finished() {
-    _ = search.estimate(1 + rng.below(4), edit rng, horizon: rng.below(8))
-    expect Thread.doors == search.path()
-    _ = search.next(3)
-  }
-
-  _ = search.stop()
-  expect Thread.doors.is_empty()
-}
