@@ -113,3 +113,18 @@ test "a search that's too large for a float is infinite, and not NaN" {
   estimate = Search.new(Code { length: 2000, base: 3 }).estimate(2, edit rng)
   expect estimate == Estimate { steps: F64.infinity(), solutions: F64.infinity() }
 }
+
+// It can't be copied, as a state that holds a file or a connection can't.
+unique type OnlyCode { code: Code }
+
+OnlyCode is Problem {
+  fn list_choices(self, edit choices: List<Int>) { @code.list_choices(edit choices) }
+  fn apply(edit self, choice: Int) { @code.apply(choice) }
+  fn undo(edit self, choice: Int) { @code.undo(choice) }
+  fn is_solution(self) -> Bool { @code.is_solution() }
+}
+
+test "a state that can't be copied can be estimated" {
+  var search = Search.new(OnlyCode { code: Code { length: 3, base: 2 } }), rng = random.new(1)
+  expect search.estimate(2, edit rng) == Estimate { steps: 15.0, solutions: 8.0 }
+}
