@@ -6,9 +6,9 @@
 - SPEC.md doesn't say what to do when a job's own path is rejected by the time that it's resumed,
   as when a bound has tightened. The work under that choice is dropped, as any rejected branch is,
   and it isn't an error. The choices under it aren't checked, since that would mean entering it.
-- Rules 3 and 6 can conflict if `apply` and `undo` change something outside the state. An estimate
-  undoes the search's path on a copy, and then applies it again. If a choice on that path has since
-  been rejected, rule 3 wins: it isn't applied again, so what's outside is left short of the path.
+- An estimate does the same, since it has to undo the path to probe, and can't enter a rejected choice
+  to get back. The alternative is to probe a copy, which leaves the search alone, but undoes choices
+  twice if `undo` changes something outside the state.
 
 ## Rules that must always hold
 1. However I pause or split a search, its pieces together yield every solution of the unsplit search
@@ -18,7 +18,8 @@
 3. A branch that I reject is never entered, whether by a search, a resumed job or a probe.
 4. A call never takes more steps than my budget, and pauses only when it has used them all.
 5. A job that contradicts itself, or has a choice that my state doesn't list, is refused.
-6. Asking for an estimate doesn't disturb my search, and the estimates are right on average.
+6. Asking for an estimate doesn't disturb my search, except to leave a branch that I now reject, and
+   the estimates are right on average.
 
 ## Other rules
 - A choice that's listed twice is two branches, and its solutions are yielded twice.

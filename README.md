@@ -76,7 +76,7 @@ and run `tmp/queens 14`, which takes 378 million steps, and under 2 seconds on f
 | `position` | The work that's left, as a `Job`. It can be written as JSON or bytes if your choices can. |
 | `split()` | Gives away half of the branches nearest to the start, as a `Job`, or none if fewer than two branches are left. A `Job` has `split()` too. |
 | `Search.resume(start, job)` | Takes up a job. It fails with `WrongState` if the state doesn't list the job's choices. |
-| `estimate(probes, edit rng)` | Guesses the `steps` and `solutions` that are left, by probing a copy of the state. |
+| `estimate(probes, edit rng)` | Guesses the `steps` and `solutions` that are left, by random probes, and then puts the state back. |
 | `edit_state(change)` | Changes something that `apply` and `undo` leave alone, such as a best score. |
 | `stop()` | Undoes the choices in force, and returns the starting state. |
 
@@ -94,8 +94,11 @@ and run `tmp/queens 14`, which takes 378 million steps, and under 2 seconds on f
   start that lists the same choices.
 - **An estimate is right on average,** but is usually too low if most of the work is in a few rare
   branches. If a path may never end, pass `horizon:` to count only that many choices deep.
-- **If `apply` changes something outside your state,** a probe changes it too, and then puts it back.
-  It can't if a bound now rejects the search's own path, so don't ask for an estimate then.
+- **An estimate undoes the search's path and applies it again,** as `stop` and `resume` would. If a
+  bound now rejects a choice on that path, both `estimate` and `resume` stop above it, and drop the
+  work under it. So read a solution before you tighten the bound and ask for an estimate.
+- **`apply` and `undo` may change something outside your state,** since the package never copies it.
+  If they don't, you can estimate a copy of the search, and leave the original untouched.
 
 ## What's proved
 These are proved in proved.stet, of the calls that you make, for any budget and any depth.
@@ -113,15 +116,17 @@ These are proved in proved.stet, of the calls that you make, for any budget and 
   it. It names the first such depth, and backs up to the start before it fails. It accepts every job
   that a search of the same problem makes, and then has exactly that position. If a choice on the
   path is now rejected, it drops just the work under that, and doesn't check it.
-- **An estimate undoes its probes,** in reverse order, and ends with the search's own choices in force.
+- **An estimate undoes its probes,** in reverse order, and leaves the search just as it was. If a
+  choice on the path is now rejected, it stops above that, and drops just the work under it.
 
 ### Where the proofs stop
 - They're about a problem that's given as tables of choices, rejections and solutions. That can stand
   for any finite search whose functions keep to the rules above and list choices in a fixed order.
 - The tables don't change during a search. Once a bound rejects more, all that's proved is that
-  `edit_state` leaves the position alone, that `allows` is obeyed, and that the budget is kept.
+  `edit_state` leaves the position alone, that `allows` is obeyed, that the budget is kept, and what's
+  said above of an estimate.
 - They're about calls that return. They don't show that a call ends, or that it doesn't panic.
-- proved.stet repeats the loops of `next`, `run`, `resume` and the probes, and proves that each copy
+- proved.stet repeats the loops of `next`, `run`, `resume` and `estimate`, and proves that each copy
   does just what the real one does. If you change one of those loops, change its copy too.
 
 ## What's checked at run time
@@ -135,6 +140,7 @@ makes are proved not to. A negative budget, or fewer than one probe, is a panic.
 - That a job reads back from JSON and bytes as it was written, and that one which contradicts itself
   doesn't.
 - Branch and bound, against a recursive version, and states that list their choices in a varying order.
+- States that change something outside themselves, under any mix of calls and bounds.
 - The estimates' values, and that they're right on average.
 - test/large.stet runs a search that's a million choices deep, one that's a million wide, and one
   call of 33 million steps.

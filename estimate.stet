@@ -11,19 +11,28 @@ pub data Estimate { steps: F64, solutions: F64 }
 
 pub type ProbeCount = Int where it >= 1
 
-// Estimates the steps and the solutions that remain, by probing a copy of the state. It's right on
-// average, but is usually too low if most of the work is in a few branches that probes rarely find.
+// Estimates the steps and the solutions that remain. It's right on average, but is usually too low
+// if most of the work is in a few branches that probes rarely find.
+//
+// The probes use the search's own state, and then apply its path again, which costs no steps. As in
+// `resume`, if a choice on the path is now rejected, the work under that choice is dropped.
 //
 // A probe goes on until it reaches a dead end. If a path may never end, pass `horizon` to count
 // only the work that's within that many choices of the start.
-pub fn Search.estimate<P: Problem + Owned + Copy>(
-  self,
+pub fn Search.estimate(
+  edit self,
   probes: ProbeCount,
   edit rng: Rng,
   horizon: Size? = none,
 ) -> Estimate {
-  var estimate = @average_probe(probes, edit rng, horizon else Int.max_value())
-  if @position.is_start_due {
+  job = @set_work_aside()
+
+  // This finds out how much of the path is still allowed, so that dropped work isn't counted.
+  @return_to(job.path)
+  var estimate = @average_probe(job, probes, edit rng, horizon else Int.max_value())
+  @return_to(job.path)
+  @take_work_back(job)
+  if job.is_start_due {
     estimate.steps += 1.0
     if @state.is_solution() { estimate.solutions += 1.0 }
   }
@@ -31,38 +40,35 @@ pub fn Search.estimate<P: Problem + Owned + Copy>(
   estimate
 }
 
-fn Search.average_probe<P: Problem + Owned + Copy>(
-  self,
-  probes: ProbeCount,
-  edit rng: Rng,
-  horizon: Int,
-) -> Estimate {
-  branches = @position.untried.filter(branch => branch.depth < horizon)
-  if branches.is_empty() { return Estimate { steps: 0.0, solutions: 0.0 } }
+// Leaves the search with just its path, so that probes are free to move.
+internal fn Search.set_work_aside(edit self) -> Job<P.Choice> {
+  idle = Job<P.Choice> { is_start_due: false, path: @position.path, untried: [] }
+  replace(edit @position, idle)
+}
 
-  position = Job<P.Choice> { is_start_due: false, path: @position.path, untried: [] }
-  var scout = Search { state: @state, position }
-  total = scout.add_up_probes(branches, probes, edit rng, horizon)
-  count = F64(branches.size)
-  Estimate {
-    steps: total.steps / F64(probes) * count,
-    solutions: total.solutions / F64(probes) * count,
-  }
+internal fn Search.take_work_back(edit self, job: Job<P.Choice>) {
+  proved require @path().size <= job.path.size
+
+  @adopt_branches(job)
+  @position.is_start_due = job.is_start_due
 }
 
 // Each probe draws its branch from its own equal share of the stack, so that every branch is as
 // likely as any other and none is passed over by bad luck. They go from the deepest branch to the
-// shallowest, so between probes the copy only ever has to back up.
-internal fn Search.add_up_probes(
+// shallowest, so between probes the state only ever has to back up.
+internal fn Search.average_probe(
   edit self,
-  branches: [Branch<P.Choice>],
+  job: Job<P.Choice>,
   probes: ProbeCount,
   edit rng: Rng,
   horizon: Int,
 ) -> Estimate {
-  proved require not @position.is_start_due and @position.untried.is_empty()
+  proved require @is_finished()
 
-  path = copy @path()
+  reached = @path().size
+  branches = job.untried.filter(branch => branch.depth <= reached and branch.depth < horizon)
+  if branches.is_empty() { return Estimate { steps: 0.0, solutions: 0.0 } }
+
   var total = Estimate { steps: 0.0, solutions: 0.0 }
   for share in reverse 0..probes {
     branch = branches[(share * branches.size + rng.below(branches.size)) / probes]
@@ -70,12 +76,14 @@ internal fn Search.add_up_probes(
     @probe(branch.choice, edit rng, horizon, edit total)
   }
 
-  @return_to(path)
-  total
+  count = F64(branches.size)
+  Estimate {
+    steps: total.steps / F64(probes) * count,
+    solutions: total.solutions / F64(probes) * count,
+  }
 }
 
-// Undoes the probes, and puts the search's own choices back in force. The copy is about to be
-// dropped, but `apply` and `undo` may also change something outside it, which the search shares.
+// Undoes all that's in force, and applies the path as far as it's allowed.
 internal fn Search.return_to(edit self, path: [P.Choice]) {
   proved require not @position.is_start_due and @position.untried.is_empty()
 

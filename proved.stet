@@ -78,6 +78,7 @@ pub fn step(edit search: Search<Walk>, puzzle: Puzzle, target: [Int]) -> Bool {
       rest = before.routes()[..before.untried.size - 1]
       prove identical(before.routes(), rest + [Route { choices: route }])
       prove is_in_step(search, puzzle)
+      prove puzzle.allows_all(search.path())
       trying_keeps_listed(puzzle, before, search.position)
       if puzzle.rejected.has(route) {
         prove not found
@@ -217,7 +218,8 @@ pub fn resume(puzzle: Puzzle, job: Job<Int>) -> Search<Walk> {
 
   var search = Search.without_branches(Walk { puzzle }, job.is_start_due)
   for depth in 0..=job.path.size {
-    invariant is_in_step(search, puzzle) and puzzle.lists_all_above(job, depth)
+    invariant is_in_step(search, puzzle) and puzzle.allows_all(search.path())
+    invariant puzzle.lists_all_above(job, depth)
     invariant identical(search.path(), job.path[..depth]) and search.position.untried.is_empty()
 
     if not lists_choices_of(search, job) {
@@ -275,42 +277,67 @@ fn abandon(edit search: Search<Walk>, puzzle: Puzzle) {
   search.abandon()
 }
 
+// An estimate leaves in force just the search's path, whatever a bound has rejected.
 pub fn estimate(
-  search: Search<Walk>,
-  puzzle: Puzzle,
+  edit search: Search<Walk>,
   probes: ProbeCount,
   edit rng: Rng,
   horizon: Size?,
-) {
+  puzzle: Puzzle,
+) -> Estimate {
+  proved require is_in_step(search, puzzle)
+  claim same as real_estimate
+  claim is_in_step(search, puzzle) and search.steps == old search.steps
+  claim if puzzle.allows_all(old search.position.path) { identical(search, old search) }
+
+  // Otherwise it stops above the first rejected choice, and drops only what's under that.
+  claim puzzle.is_allowed_top(search.path(), old search.position.path)
+  claim search.position.untried
+    == (old search.position.untried).filter(branch => branch.depth <= search.path().size)
+  claim search.position.is_start_due == old search.position.is_start_due
+
+  job = search.set_work_aside()
+  return_to(edit search, job.path, puzzle)
+  var estimate =
+    average_probe(edit search, job, probes, edit rng, horizon else Int.max_value(), puzzle)
+  return_to(edit search, job.path, puzzle)
+  search.take_work_back(job)
+  if job.is_start_due {
+    estimate.steps += 1.0
+    if search.state.is_solution() { estimate.solutions += 1.0 }
+  }
+
+  estimate
+}
+
+fn real_estimate(
+  edit search: Search<Walk>,
+  probes: ProbeCount,
+  edit rng: Rng,
+  horizon: Size?,
+) -> Estimate {
   // A probe applies only a choice that has just been allowed.
   claim before Walk.apply(_, choice) { last Walk.allows(_, choice) returned true }
 
-  // Only `add_up_probes` applies or undoes a choice, and it starts where the search is.
-  claim never uses Search.try_to_enter except [Search.add_up_probes]
-  claim never uses Search.back_up_to except [Search.add_up_probes]
-  claim before Search<Walk>.add_up_probes(scout, _, _, _, _) {
-    if is_sound(search, puzzle) {
-      is_scout(scout, puzzle) and identical(scout.state, search.state)
-    }
-  }
-
-  _ = search.estimate(probes, edit rng, horizon)
+  search.estimate(probes, edit rng, horizon)
 }
 
-// All that the probes apply is undone, in reverse order, and the state ends as it began.
-pub fn add_up_probes(
+fn average_probe(
   edit scout: Search<Walk>,
-  branches: [Branch<Int>],
+  job: Job<Int>,
   probes: ProbeCount,
   edit rng: Rng,
   horizon: Int,
   puzzle: Puzzle,
 ) -> Estimate {
   proved require is_scout(scout, puzzle)
-  claim same as real_add_up_probes
-  claim identical(scout.state, old scout.state)
+  claim same as real_average_probe
+  claim is_scout(scout, puzzle) and scout.steps == old scout.steps
 
-  path = copy scout.path()
+  reached = scout.path().size
+  branches = job.untried.filter(branch => branch.depth <= reached and branch.depth < horizon)
+  if branches.is_empty() { return Estimate { steps: 0.0, solutions: 0.0 } }
+
   var total = Estimate { steps: 0.0, solutions: 0.0 }
   for share in reverse 0..probes {
     // Wherever a probe ends, the path records just the choices that are in force.
@@ -321,20 +348,23 @@ pub fn add_up_probes(
     probe(edit scout, branch.choice, edit rng, horizon, edit total, puzzle)
   }
 
-  return_to(edit scout, path, puzzle)
-  total
+  count = F64(branches.size)
+  Estimate {
+    steps: total.steps / F64(probes) * count,
+    solutions: total.solutions / F64(probes) * count,
+  }
 }
 
-fn real_add_up_probes(
+fn real_average_probe(
   edit scout: Search<Walk>,
-  branches: [Branch<Int>],
+  job: Job<Int>,
   probes: ProbeCount,
   edit rng: Rng,
   horizon: Int,
 ) -> Estimate {
-  proved require is_scout(scout, scout.state.puzzle)
+  proved require scout.is_finished()
 
-  scout.add_up_probes(branches, probes, edit rng, horizon)
+  scout.average_probe(job, probes, edit rng, horizon)
 }
 
 fn back_up_to(edit scout: Search<Walk>, depth: Size, puzzle: Puzzle) {
@@ -359,8 +389,21 @@ fn probe(
 }
 
 fn return_to(edit scout: Search<Walk>, path: [Int], puzzle: Puzzle) {
-  proved require is_scout(scout, puzzle) and puzzle.allows_all(path)
-  claim is_scout(scout, puzzle) and scout.path() == path
+  proved require is_scout(scout, puzzle)
+  claim same as real_return_to
+  claim is_scout(scout, puzzle) and puzzle.is_allowed_top(scout.path(), path)
+
+  scout.back_up_to(0)
+  for depth, choice in path {
+    invariant is_scout(scout, puzzle) and scout.path() == path[..depth]
+    invariant puzzle.allows_all(scout.path())
+
+    if not scout.try_to_enter(choice) { return }
+  }
+}
+
+fn real_return_to(edit scout: Search<Walk>, path: [Int]) {
+  proved require scout.is_finished()
 
   scout.return_to(path)
 }

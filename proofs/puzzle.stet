@@ -43,27 +43,36 @@ fn Visitor.visit(edit self, walk: Walk, path: [Int]) {
   if @unwelcome.has(path) { fail Unwelcome {} }
 }
 
-// What every call keeps true of a search.
+// What every call keeps true of a search, until a bound rejects its path.
 spec fn is_sound(search: Search<Walk>, puzzle: Puzzle) -> Bool {
-  is_in_step(search, puzzle) and puzzle.lists_all(search.position)
+  is_in_step(search, puzzle)
+    and puzzle.allows_all(search.position.path)
+    and puzzle.lists_all(search.position)
 }
 
-// The state is where the search thinks it is, and has never been misused.
+// The state is where the search thinks it is, and has never been misused. A bound may since have
+// rejected its path.
 spec fn is_in_step(search: Search<Walk>, puzzle: Puzzle) -> Bool {
   search.state.trail == search.position.path
     and not search.state.is_misused
     and identical(search.state.puzzle, puzzle)
     and search.listed.is_empty()
-    and puzzle.allows_all(search.position.path)
 }
 
-// A copy of a search's state and path, without its work, for probes to use.
+// A search whose work has been set aside, for probes to use.
 spec fn is_scout(search: Search<Walk>, puzzle: Puzzle) -> Bool {
   is_in_step(search, puzzle) and search.is_finished()
 }
 
 spec fn Puzzle.allows_all(self, path: [Int]) -> Bool {
   every depth in 1..=path.size { not @rejected.has(path[..depth]) }
+}
+
+// Whether `top` is all of the path that comes before its first rejected choice.
+spec fn Puzzle.is_allowed_top(self, top: [Int], path: [Int]) -> Bool {
+  top.is_prefix_of(path)
+    and @allows_all(top)
+    and (top.size == path.size or @rejected.has(path[..top.size + 1]))
 }
 
 // How often the plain recursive search of the state at `path` yields the target. It stops at the

@@ -41,8 +41,16 @@ test "an estimate doesn't enter the search's own path again once a bound rejects
   expect search.next(unlimited) == :found and search.path() == [4, 1, 1]
   search.edit_state(purse => purse.best = purse.paid)
   _ = search.estimate(20, edit rng)
-  expect search.path() == [4, 1, 1] and search.state.owed == 0
+  expect search.path() == [4, 1] and search.state.owed == 1
   expect search.next(unlimited) == :found and search.path() == [3, 3]
+}
+
+test "an estimate doesn't count the work that it drops" (seed: Int) {
+  var search = Search.new(Purse { coins: [1, 1], owed: 3 }), rng = random.new(seed)
+  expect search.next(unlimited) == :found and search.steps == 4
+  search.edit_state(purse => purse.best = 2)
+  expect search.estimate(6, edit rng).steps == 4.0
+  expect search.next(unlimited) == :finished and search.steps == 4 + 4
 }
 
 // The recursive branch and bound that everyone writes. It adds each payment that beats the last.

@@ -80,7 +80,7 @@ Needle is Problem {
 
 // The tolerance is over three standard deviations.
 test "every one of many choices is as likely to be probed, at any depth" {
-  search = Search.new(Needle { corridor: each(0, 1, 30), prize: each(0, 17, 39) })
+  var search = Search.new(Needle { corridor: each(0, 1, 30), prize: each(0, 17, 39) })
   var rng = random.new(1)
   mean = List.filled_by(10_000, _ => search.estimate(1, edit rng).solutions).sum() / 10_000.0
   expect (mean - 1.0).abs() < 0.2
@@ -89,7 +89,10 @@ test "every one of many choices is as likely to be probed, at any depth" {
 test "estimating doesn't disturb the search" (shape: Shape, budget: u8, seed: Int) {
   var search = Search.new(Maze { shape }), rng = random.new(seed), solutions = List<List<Int>>()
   search.run(budget, (_, path) => solutions.push(path))
+  before = copy search
   _ = search.estimate(20, edit rng)
+  expect search.position == before.position and search.steps == before.steps
+  expect search.state == before.state
   expect solutions + finish(edit search) == plain_search(shape).solutions
 }
 
