@@ -122,9 +122,10 @@ These are proved in proved.stet, of the calls that you make, for any budget and 
 ### Where the proofs stop
 - They're about a problem that's given as tables of choices, rejections and solutions. That can stand
   for any finite search whose functions keep to the rules above and list choices in a fixed order.
-- The tables don't change during a search. Once a bound rejects more, all that's proved is that
-  `edit_state` leaves the position alone, that `allows` is obeyed, that the budget is kept, and what's
-  said above of an estimate.
+- The tables don't change during a call. If a bound rejects more between calls, it's still proved that
+  `allows` is obeyed, that the budget is kept, and that `next`, `estimate` and `stop` undo in reverse
+  order. `edit_state` makes its change once, and leaves the position alone. Which solutions are then
+  yielded is only tested, and so is the order in which `run` undoes.
 - They're about calls that return. They don't show that a call ends, or that it doesn't panic.
 - proved.stet repeats the loops of `next`, `run`, `resume` and `estimate`, and proves that each copy
   does just what the real one does. If you change one of those loops, change its copy too.

@@ -253,15 +253,53 @@ fn real_resume(puzzle: Puzzle, job: Job<Int>) -> Search<Walk> {
 
 // Rejecting more choices leaves the search's work and its place as they were.
 pub fn tighten(edit search: Search<Walk>, rejected: [Int]) {
+  claim if is_in_step(old search, old search.state.puzzle) {
+    is_in_step(search, search.state.puzzle)
+  }
+
   claim identical(search.position, old search.position) and search.steps == old search.steps
   claim search.state.trail == old search.state.trail and search.state.puzzle.rejected.has(rejected)
 
   search.edit_state(walk => { _ = walk.puzzle.rejected.add(rejected) })
 }
 
-// Stopping gives the state back just as it was given, however long the path is.
+// `edit_state` makes its change just once.
+pub fn edit_state(edit search: Search<Walk>, mark: Int) {
+  claim identical(search.state, Walk { ..old search.state, trail: old search.state.trail + [mark] })
+
+  search.edit_state(walk => walk.trail.push(mark))
+}
+
+// Even under a path that's now rejected, `next` undoes its choices in reverse order, and enters no
+// branch that's rejected.
+pub fn next_under_bound(edit search: Search<Walk>, budget: Budget, puzzle: Puzzle) -> Outcome {
+  proved require is_in_step(search, puzzle)
+  claim same as real_next
+  claim is_in_step(search, puzzle)
+
+  for taken in 0..budget {
+    invariant is_in_step(search, puzzle) and search.steps == old search.steps + taken
+
+    if search.is_finished() { break }
+    if step_under_bound(edit search, puzzle) { return :found }
+  }
+
+  if not search.is_finished() { return :paused }
+  search.back_up_to(0)
+  :finished
+}
+
+fn step_under_bound(edit search: Search<Walk>, puzzle: Puzzle) -> Bool {
+  proved require is_in_step(search, puzzle) and not search.is_finished()
+  claim is_in_step(search, puzzle)
+
+  search.step()
+}
+
+// Stopping gives the state back just as it was given, however long the path is, and whatever a
+// bound has rejected.
 pub fn stop(take search: Search<Walk>, puzzle: Puzzle) -> Walk {
-  proved require is_sound(search, puzzle)
+  proved require is_in_step(search, puzzle)
   claim identical(result, Walk { puzzle })
 
   // The prover sees that `stop` does to the search what `abandon` does to this copy.
