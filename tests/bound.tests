@@ -89,3 +89,33 @@ test "it agrees with a recursive branch and bound, however often it's resumed" (
   plain_payments(coins, owed, [], edit expected)
   expect payments == expected
 }
+
+// NOTES.md asks the owner whether these two should agree.
+test "a search goes on under a choice that's rejected after it's entered, but a resume doesn't" {
+  var search = Search.new(Word {}), words = List<List<Int>>()
+  expect search.next(2) == :paused and search.path() == [0]
+  search.edit_state(word => word.is_zero_first_banned = true)
+  should_resume = each(false, true)
+  if should_resume {
+    job = search.position
+    search = Search.resume(search.stop(), job)
+  }
+
+  search.run(unlimited, (_, path) => words.push(path))
+  expect words.size == if should_resume { 2 } else { 4 }
+  expect words.last_items(2) == [[1, 0], [1, 1]]
+}
+
+// A word of two bits.
+data Word { length: Int = 0, is_zero_first_banned: Bool = false }
+
+Word is Problem {
+  fn list_choices(self, edit choices: List<Int>) {
+    if @length < 2 { choices.extend([0, 1]) }
+  }
+
+  fn allows(self, bit: Int) -> Bool { not (@is_zero_first_banned and @length == 0 and bit == 0) }
+  fn apply(edit self, _bit: Int) { @length += 1 }
+  fn undo(edit self, _bit: Int) { @length -= 1 }
+  fn is_solution(self) -> Bool { @length == 2 }
+}

@@ -1,6 +1,8 @@
 import backtrack { Branch, Job, Problem, Search, WrongState, unlimited }
 import bytes { Bytes }
+import codec
 import json { Json }
+import random
 import ./maze { Maze, Shape, finish, plain_search }
 
 test "a search that's saved and resumed every few steps loses and repeats nothing" (
@@ -68,6 +70,24 @@ test "the saved form stays the same" {
   var search = Search.new(rack("abc"))
   expect search.next(3) == :paused
   expect json.encode(search.position) == saved
+}
+
+test "the saved bytes stay the same, and can be resumed" {
+  sample = codec.from_hex("83901abb38b1c9a4029f6025d5004163004162014163024163006241614162")
+    else panic("it isn't hex")
+  expect codec.hex(bytes.encode(json.decode<Job<Text>>(saved))) == codec.hex(sample)
+  job = bytes.try_decode<Job<Text>>(sample) else panic("it wasn't read")
+  expect words(rack("abc"), job) == ["abc", "acb", "bac", "bca", "cab", "cba"]
+}
+
+test "probes may change the order of a state's choices, and no solution is lost" (seed: Int) {
+  var search = Search.new(rack("abc")), rng = random.new(seed), found = List<Text>()
+  while not search.is_finished() {
+    _ = search.estimate(2, edit rng)
+    search.run(1, (state, _) => found.push(state.word))
+  }
+
+  expect found.sorted() == ["abc", "acb", "bac", "bca", "cab", "cba"]
 }
 
 test "a state may list its choices in another order" {
