@@ -6,9 +6,17 @@
 - SPEC.md doesn't say what to do when a job's own path is rejected by the time that it's resumed,
   as when a bound has tightened. The work under that choice is dropped, as any rejected branch is,
   and it isn't an error. The choices under it aren't checked, since that would mean entering it.
+  A search that's already under that choice carries on there, and asks only about each new choice. So
+  the two differ if a bound rejects a choice but allows a solution under it. Should they agree? The
+  alternative is for `edit_state` to check the whole path again, and leave what's rejected.
 - An estimate does the same, since it has to undo the path to probe, and can't enter a rejected choice
   to get back. The alternative is to probe a copy, which leaves the search alone, but undoes choices
   twice if `undo` changes something outside the state.
+- Should `resume` notice a start that lists more choices than the job's own did? It accepts one, and
+  never tries the extra choices. A job can't tell them from ones that were tried or given away, unless
+  it also holds a fingerprint of the start, which users would have to supply.
+- Should a refused `resume` give the start back? It undoes its choices and drops it, which matters only
+  for a state that can't be copied. The alternative is to return the start in `WrongState`.
 
 ## Rules that must always hold
 1. However I pause or split a search, its pieces together yield every solution of the unsplit search
@@ -27,4 +35,4 @@
   after its giver's restores the order of the unsplit search.
 - If `run`'s `visit` fails, that solution counts as yielded, and the search stays on it.
 - A resumed search counts its `steps` from 0, and has all of the job's path in force.
-- An estimate that's too large for a float is infinite.
+- An estimate is infinite if its probes add up to more than a float can hold.

@@ -88,10 +88,11 @@ and run `tmp/queens 14`, which takes 378 million steps, and under 2 seconds on f
   reverse `apply`. The order of the choices may vary. If `undo` needs to know more than the choice,
   keep a stack in your state.
 - **For branch and bound,** test the bound in `allows`, and tighten it with `edit_state`. Don't use it
-  in `list_choices`, or `resume` may refuse a job that was made under a looser bound.
+  in `list_choices`, or `resume` may refuse a job that was made under a looser bound. Reject a choice
+  only if you want nothing under it, since a search that has already entered it may carry on there.
 - **Run each job once, from the same start.** A position that was saved before a split still has the
   work that was given away. A job holds nothing of the state, so `resume` can't notice a different
-  start that lists the same choices.
+  start that lists the job's choices, even if it lists more.
 - **An estimate is right on average,** but is usually too low if most of the work is in a few rare
   branches. If a path may never end, pass `horizon:` to count only that many choices deep.
 - **An estimate undoes the search's path and applies it again,** as `stop` and `resume` would. If a
@@ -138,6 +139,7 @@ makes are proved not to. A negative budget, or fewer than one probe, is a panic.
 ## What's only tested
 - That whole runs end, yield solutions in a recursive search's order, and take the same steps however
   they're paused, split and saved. That's tested on random trees.
+- That a split gives away half of the branches nearest to the start, and not some other number.
 - That a job reads back from JSON and bytes as it was written, and that one which contradicts itself
   doesn't.
 - Branch and bound, against a recursive version, and states that list their choices in a varying order.

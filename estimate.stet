@@ -6,7 +6,8 @@ part of backtrack
 
 import random { Rng }
 
-// These are floats because a search may be far too large for an Int. Past 1e308, they're infinite.
+// These are floats because a search may be far too large for an Int. They're infinite if the
+// probes add up to more than 1e308.
 pub data Estimate { steps: F64, solutions: F64 }
 
 pub type ProbeCount = Int where it >= 1
