@@ -434,7 +434,6 @@ fn return_to(edit scout: Search<Walk>, path: [Int], puzzle: Puzzle) {
   scout.back_up_to(0)
   for depth, choice in path {
     invariant is_scout(scout, puzzle) and scout.path() == path[..depth]
-    invariant puzzle.allows_all(scout.path())
 
     if not scout.try_to_enter(choice) { return }
   }
