@@ -9,9 +9,9 @@
   A search that's already under that choice carries on there, and asks only about each new choice. So
   the two differ if a bound rejects a choice but allows a solution under it. Should they agree? The
   alternative is for `edit_state` to check the whole path again, and leave what's rejected.
-- An estimate does the same, since it has to undo the path to probe, and can't enter a rejected choice
-  to get back. The alternative is to probe a copy, which leaves the search alone, but undoes choices
-  twice if `undo` changes something outside the state.
+- An estimate drops the work under a rejected choice on the search's path, as `resume` does. It has to
+  undo the path to probe, and can't enter that choice to get back. The alternative is to probe a copy,
+  which leaves the search alone, but undoes choices twice if `undo` changes something outside the state.
 - Should `resume` notice a start that lists more choices than the job's own did? It accepts one, and
   never tries the extra choices. A job can't tell them from ones that were tried or given away, unless
   it also holds a fingerprint of the start, which users would have to supply.
