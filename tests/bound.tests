@@ -29,11 +29,11 @@ Purse is Problem {
 test "a tighter bound rejects choices that were already listed" {
   var search = Search.new(Purse { coins: [4, 3, 1], owed: 6 }), payments = List<List<Int>>()
   while search.next(unlimited) is :found {
-    payments.push(search.path())
     search.edit_state(purse => purse.best = purse.paid)
+    payments.push(search.path())
   }
 
-  expect payments == [[4, 1, 1], [3, 3]]
+  expect payments == [[4, 1, 1], [3, 3]] and search.steps == 11
 }
 
 test "an estimate doesn't enter the search's own path again once a bound rejects it" (seed: Int) {
@@ -90,32 +90,124 @@ test "it agrees with a recursive branch and bound, however often it's resumed" (
   expect payments == expected
 }
 
-// NOTES.md asks the owner whether these two should agree.
-test "a search goes on under a choice that's rejected after it's entered, but a resume doesn't" {
-  var search = Search.new(Word {}), words = List<List<Int>>()
-  expect search.next(2) == :paused and search.path() == [0]
-  search.edit_state(word => word.is_zero_first_banned = true)
-  should_resume = each(false, true)
-  if should_resume {
-    job = search.position
-    search = Search.resume(search.stop(), job)
-  }
-
-  search.run(unlimited, (_, path) => words.push(path))
-  expect words.size == if should_resume { 2 } else { 4 }
-  expect words.last_items(2) == [[1, 0], [1, 1]]
+// A word is also written outside its state, where a test can see each `apply` and `undo`.
+port Slate {
+  mark(stroke: Stroke)
 }
 
-// A word of two bits.
-data Word { length: Int = 0, is_zero_first_banned: Bool = false }
+type Stroke = write(Int) | erase(Int)
+
+fn strokes() -> List<Stroke> { Slate.mark.calls.map(call => call.args.stroke) }
+
+data Ban { place: Int, bit: Int }
+data Word { length: Int, bits: List<Int> = [], bans: List<Ban> = [] }
 
 Word is Problem {
   fn list_choices(self, edit choices: List<Int>) {
-    if @length < 2 { choices.extend([0, 1]) }
+    if @bits.size < @length { choices.extend([0, 1]) }
   }
 
-  fn allows(self, bit: Int) -> Bool { not (@is_zero_first_banned and @length == 0 and bit == 0) }
-  fn apply(edit self, _bit: Int) { @length += 1 }
-  fn undo(edit self, _bit: Int) { @length -= 1 }
-  fn is_solution(self) -> Bool { @length == 2 }
+  fn allows(self, bit: Int) -> Bool { not @bans.has(Ban { place: @bits.size, bit }) }
+
+  fn apply(edit self, bit: Int) {
+    @bits.push(bit)
+    Slate.mark(:write(bit))
+  }
+
+  fn undo(edit self, bit: Int) {
+    _ = @bits.pop()
+    Slate.mark(:erase(bit))
+  }
+
+  fn is_solution(self) -> Bool { @bits.size == @length }
+}
+
+fn found_first(length: Int) -> Search<Word> {
+  var search = Search.new(Word { length })
+  expect search.next(unlimited) == :found and search.steps == length + 1
+  expect search.path() == List.filled(length, 0)
+  search
+}
+
+fn ban(edit search: Search<Word>, place: Int, bit: Int) {
+  search.edit_state(word => word.bans.push(Ban { place, bit }))
+}
+
+type Interlude = nothing | resume | estimate
+
+fn after(interlude: Interlude, take start: Search<Word>) -> Search<Word> {
+  var search = start, rng = random.new(1)
+  job = search.position
+  if interlude is :resume { return Search.resume(search.stop(), job) }
+  if interlude is :estimate { _ = search.estimate(3, edit rng) }
+  search
+}
+
+// The solutions that are left, and the steps that it takes to finish.
+fn rest(take start: Search<Word>) -> (List<List<Int>>, Int) {
+  var search = start, words = List<List<Int>>()
+  before = search.steps
+  search.run(unlimited, (_, path) => words.push(path))
+  (words, search.steps - before)
+}
+
+test "nothing more is yielded under a first choice that's rejected after it's entered" {
+  var search = found_first(2)
+  ban(edit search, 0, 0)
+  expect rest(after(each(Interlude.all), search)) == ([[1, 0], [1, 1]], 3)
+}
+
+test "the work above a rejected choice is kept" {
+  var search = found_first(3)
+  ban(edit search, 1, 0)
+  expect rest(after(each(Interlude.all), search))
+    == ([[0, 1, 0], [0, 1, 1], [1, 1, 0], [1, 1, 1]], 8)
+}
+
+test "an edit leaves the solution to be read, and the next call leaves it, even with no budget" {
+  var search = found_first(2)
+  before = search.position
+  ban(edit search, 0, 0)
+  expect search.path() == [0, 0] and search.state.bits == [0, 0] and search.position == before
+  expect strokes() == [:write(0), :write(0)]
+
+  if each(false, true) {
+    search.run(0, (_, _) => panic("a solution was yielded again"))
+  } else {
+    expect search.next(0) == :paused
+  }
+
+  expect search.path().is_empty() and search.state.bits.is_empty() and search.steps == 3
+}
+
+test "a split after an edit shares out the work that's still wanted" {
+  var search = found_first(3)
+  ban(edit search, 1, 0)
+  job = search.split() else panic("it didn't split")
+  expect rest(Search.resume(Word { length: 3, bans: search.state.bans }, job))
+    == ([[1, 1, 0], [1, 1, 1]], 5)
+  expect rest(search) == ([[0, 1, 0], [0, 1, 1]], 3)
+}
+
+test "a split gives nothing from under a rejected choice, even to a helper without the bound" {
+  var search = found_first(4)
+  ban(edit search, 1, 0)
+  while search.split() is some(job) {
+    (words, _) = rest(Search.resume(Word { length: 4 }, job))
+    expect not words.any(word => word[..2] == [0, 0])
+  }
+
+  expect rest(search).0.size == 4
+}
+
+test "a search is finished if all its work is under the rejected choice" {
+  var search = found_first(2)
+  expect search.next(unlimited) == :found and search.next(unlimited) == :found
+  expect search.path() == [1, 0] and search.steps == 6
+  before = strokes().size
+  ban(edit search, 0, 1)
+  search = after(each(Interlude.all), search)
+  steps = search.steps
+  expect search.next(5) == :finished and search.steps == steps and search.is_finished()
+  expect search.state.bits.is_empty() and strokes()[before..] == [:erase(0), :erase(1)]
 }
