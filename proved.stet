@@ -289,6 +289,15 @@ pub fn next_under_bound(edit search: Search<Walk>, budget: Budget, puzzle: Puzzl
   :finished
 }
 
+// Whatever an edit rejects, `next` doesn't stay under it, so it yields nothing from there.
+pub fn next_after_edit(edit search: Search<Walk>, bound: Puzzle, budget: Budget) -> Outcome {
+  proved require is_in_step(search, search.state.puzzle)
+  claim is_in_step(search, bound) and bound.allows_all(search.path())
+
+  search.edit_state(walk => walk.puzzle = bound)
+  next_under_bound(edit search, budget, bound)
+}
+
 fn step_under_bound(edit search: Search<Walk>, puzzle: Puzzle) -> Bool {
   proved require is_in_step(search, puzzle) and not search.is_finished()
   claim is_in_step(search, puzzle)

@@ -1,7 +1,7 @@
 // States whose `apply` and `undo` change something outside them, which a copy would share.
-import backtrack { Job, Problem, Search, unlimited }
+import backtrack { Budget, Job, Problem, Search, unlimited }
 import random
-import ./maze { Maze, Shape, plain_search }
+import ./maze { Answer, Maze, Shape, plain_search }
 
 // Like a database's savepoints: each choice gets a new mark, which is needed to undo it.
 port Thread {
@@ -136,4 +136,96 @@ test "whatever is called, just the path is in force, and only rejected work is l
   for lost in all.filter(path => not found.has(path)) {
     expect end.sealed.any(path => not path.is_empty() and lost.first_items(path.size) == path)
   }
+}
+
+// A slow model of a search under a bound, which uses nothing from the package. It lists every
+// place that a step could try, with the next one last, and strikes out what's under a sealed one.
+data Tour { shape: Shape, left: List<List<Int>>, sealed: Set<List<Int>> = Set(), done: Answer }
+
+fn places_from(shape: Shape, path: [Int]) -> List<List<Int>> {
+  maze = Maze { shape, trail: path }
+  var doors = List<Int>(), places: List<List<Int>> = [path]
+  maze.list_choices(edit doors)
+  for door in doors {
+    if maze.allows(door) {
+      places.extend(places_from(shape, path + [door]))
+    } else {
+      places.push(path + [door])
+    }
+  }
+
+  places
+}
+
+fn Tour.seal(edit self, path: List<Int>) {
+  @left.retain(place => place.size <= path.size or place[..path.size] != path)
+  _ = @sealed.add(path)
+}
+
+fn Tour.run(edit self, budget: Int) {
+  for _ in 0..budget {
+    place = @left.pop() else return
+    @done.steps += 1
+    is_locked = place.last() is some(door)
+      and not Maze { shape: @shape, trail: place[..place.size - 1] }.allows(door)
+    if is_locked or @sealed.has(place) { continue }
+    if Maze { shape: @shape, trail: place }.is_solution() { @done.solutions.push(place) }
+  }
+}
+
+// One worker, who takes up the jobs that it has given away in the order of the unsplit search.
+type Worker { search: Search<Explorer>, given: List<Job<Int>> = [], done: Answer = Answer {} }
+
+fn Worker.take_up(edit self, job: Job<Int>) {
+  blank = Search.new(Explorer { maze: Maze { shape: @search.state.maze.shape } })
+  @search = Search.resume(replace(edit @search, blank).stop(), job)
+}
+
+fn Worker.run(edit self, budget: Budget) {
+  var left = budget
+  loop {
+    before = @search.steps
+    @search.run(left, (_, path) => @done.solutions.push(path))
+    @done.steps += @search.steps - before
+    left -= @search.steps - before
+    if not @search.is_finished() { return }
+    @take_up(@given.pop() else return)
+  }
+}
+
+test "whenever it's saved, split or estimated, it yields just what the bound still allows" (
+  shape: Shape,
+  actions: List<Action>,
+  seed: Int,
+) {
+  var worker = Worker { search: Search.new(Explorer { maze: Maze { shape } }) }
+  var tour = Tour { shape, left: places_from(shape, []).reversed(), done: Answer {} }
+  var rng = random.new(seed)
+  for action in actions {
+    var unwanted = List<Int>()
+    match action {
+      :run(budget) => {
+        worker.run(Int(budget) % 9)
+        tour.run(Int(budget) % 9)
+      }
+      :estimate(probes, horizon) => {
+        _ = worker.search.estimate(1 + Int(probes) % 4, edit rng, horizon: Int(horizon) % 8)
+      }
+      :seal(depth) => unwanted = worker.search.path().first_items(1 + Int(depth) % 6)
+      :seal_next => unwanted = tour.left.last() else []
+      :split => if worker.search.split() is some(job) { worker.given.push(job) }
+      :resume => worker.take_up(worker.search.position)
+    }
+
+    if not unwanted.is_empty() {
+      seal(edit worker.search, unwanted)
+      tour.seal(unwanted)
+    }
+
+    expect worker.done == tour.done
+  }
+
+  worker.run(unlimited)
+  tour.run(unlimited)
+  expect worker.done == tour.done and Thread.doors.is_empty()
 }
