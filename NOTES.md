@@ -26,8 +26,11 @@
 3. A branch that I reject is never entered, whether by a search, a resumed job or a probe.
 4. A call never takes more steps than my budget, and pauses only when it has used them all.
 5. A job that contradicts itself, or has a choice that my state doesn't list, is refused.
-6. Asking for an estimate doesn't disturb my search, except to leave a branch that I now reject, and
-   the estimates are right on average.
+6. Asking for an estimate changes neither the solutions that I get, nor their order, nor the total of
+   steps, and the estimates are right on average.
+7. While my bound only tightens, saving and resuming at any point changes none of those either.
+8. Once `edit_state` has made me reject a choice, nothing under it is entered or yielded, and my
+   choices are still undone in reverse order.
 
 ## Other rules
 - A choice that's listed twice is two branches, and its solutions are yielded twice.

@@ -5,6 +5,8 @@ pub module
 
 part job, estimate
 
+import hint
+
 // What a search needs from your state. What it lists, allows and calls a solution should depend
 // only on the starting state and the choices in force, or the pieces of a search may disagree.
 pub trait Problem {
@@ -54,6 +56,9 @@ pub type Search<P: Problem + Owned> {
 
   // Empty between steps. It's kept so that listing a state's choices doesn't allocate.
   internal readonly listed: List<P.Choice> = [],
+
+  // Whether `edit_state` has been called since `allows` was last asked about the path.
+  internal readonly is_path_in_doubt: Bool = false,
 }
 
 // Begins a search of everything that can be reached from `start`, including `start` itself.
@@ -106,13 +111,16 @@ internal fn Search.lists_choices_of(self, job: Job<P.Choice>) -> Bool {
   has_all(listed, needed)
 }
 
-// Takes over the job's branches, as far down its path as this search has come.
-internal fn Search.adopt_branches(edit self, job: Job<P.Choice>) {
+// Takes over the job's branches, as far down its path as this search has come. They're moved, so
+// that a wide search doesn't pay for all of them after each edit.
+internal fn Search.adopt_branches(edit self, take job: Job<P.Choice>) {
   claim identical(@position.untried, job.untried.filter(branch => branch.depth <= @path().size))
   claim if @path().size == job.path.size { identical(@position.untried, job.untried) }
 
   reached = @path().size
-  @position.untried = job.untried.filter(branch => branch.depth <= reached)
+  var kept = job.untried
+  kept.truncate(kept.partition_point(branch => branch.depth <= reached))
+  @position.untried = kept
 }
 
 // Whether each choice is listed at least as often as it's needed. The order is ignored, since a
@@ -143,13 +151,15 @@ pub fn Search.path(self) -> [P.Choice] { @position.path }
 
 pub fn Search.is_finished(self) -> Bool { @position.is_empty() }
 
-// Searches until it finds a solution, uses up the budget or runs out of work.
+// Searches until it finds a solution, uses up the budget or runs out of work. After `edit_state`,
+// it first leaves any choice that's now rejected, even if the budget is 0.
 pub fn Search.next(edit self, budget: Budget) -> Outcome {
   claim old @steps <= @steps <= old @steps + budget
   claim if result is :found { @steps > old @steps }
   claim if result is :paused { @steps == old @steps + budget and not @is_finished() }
   claim if result is :finished { @is_finished() and @path().is_empty() }
 
+  @heed_edits()
   for taken in 0..budget {
     invariant @steps == old @steps + taken
 
@@ -176,12 +186,61 @@ pub fn Search.run<P: Problem + Owned, E>(
   while @next(budget - (@steps - steps_before)) is :found { visit(@state, @path()) }
 }
 
-// Gives away some untried branches, which this search then skips. See `Job.split`.
-pub fn Search.split(edit self) -> Job<P.Choice>? { @position.split() }
+// Gives away some untried branches, which this search then skips. See `Job.split`. After
+// `edit_state`, it first leaves any choice that's now rejected, and so gives nothing from under it.
+pub fn Search.split(edit self) -> Job<P.Choice>? {
+  @heed_edits()
+  @position.split()
+}
 
 // Changes a part of the state that `apply` and `undo` leave alone, such as the best score so far.
-// `allows` sees the change from the next step on, even for choices that were listed before it.
-pub fn Search.edit_state(edit self, change: fn(edit P)) { change(edit @state) }
+// The search stays where it is, so a solution can still be read. The next call of `next`, `run`,
+// `split` or `estimate` leaves the first choice on the path that's now rejected, and drops the work
+// under it. Call this too when a bound has changed outside the state.
+pub fn Search.edit_state(edit self, change: fn(edit P)) {
+  change(edit @state)
+  @is_path_in_doubt = true
+}
+
+internal fn Search.heed_edits(edit self) {
+  if @is_path_in_doubt { @judge_path() }
+}
+
+// A choice can only be judged in the state that it was made in, so this undoes the whole path.
+fn Search.judge_path(edit self) {
+  // Inlined into `next`, this slowed down searches that never edit.
+  hint.no_inline()
+
+  job = @set_work_aside()
+  @return_to(job.path)
+  @take_work_back(job)
+}
+
+// Leaves the search with just its path, so that it's free to move.
+internal fn Search.set_work_aside(edit self) -> Job<P.Choice> {
+  idle = Job<P.Choice> { is_start_due: false, path: @position.path, untried: [] }
+  replace(edit @position, idle)
+}
+
+// Follows `return_to`, which has just had each choice on the path judged.
+internal fn Search.take_work_back(edit self, take job: Job<P.Choice>) {
+  proved require @path().size <= job.path.size
+
+  is_start_due = job.is_start_due
+  @adopt_branches(job)
+  @position.is_start_due = is_start_due
+  @is_path_in_doubt = false
+}
+
+// Undoes all that's in force, and applies the path as far as it's allowed.
+internal fn Search.return_to(edit self, path: [P.Choice]) {
+  proved require not @position.is_start_due and @position.untried.is_empty()
+
+  @back_up_to(0)
+  for choice in path {
+    if not @try_to_enter(choice) { return }
+  }
+}
 
 // Undoes the choices in force and returns the starting state. Any work that's left is dropped.
 pub fn Search.stop(take self) -> P {

@@ -33,25 +33,12 @@ pub fn Search.estimate(
   var estimate = @average_probe(job, probes, edit rng, horizon else Int.max_value())
   @return_to(job.path)
   @take_work_back(job)
-  if job.is_start_due {
+  if @position.is_start_due {
     estimate.steps += 1.0
     if @state.is_solution() { estimate.solutions += 1.0 }
   }
 
   estimate
-}
-
-// Leaves the search with just its path, so that probes are free to move.
-internal fn Search.set_work_aside(edit self) -> Job<P.Choice> {
-  idle = Job<P.Choice> { is_start_due: false, path: @position.path, untried: [] }
-  replace(edit @position, idle)
-}
-
-internal fn Search.take_work_back(edit self, job: Job<P.Choice>) {
-  proved require @path().size <= job.path.size
-
-  @adopt_branches(job)
-  @position.is_start_due = job.is_start_due
 }
 
 // Each probe draws its branch from its own equal share of the stack, so that every branch is as
@@ -81,16 +68,6 @@ internal fn Search.average_probe(
   Estimate {
     steps: total.steps / F64(probes) * count,
     solutions: total.solutions / F64(probes) * count,
-  }
-}
-
-// Undoes all that's in force, and applies the path as far as it's allowed.
-internal fn Search.return_to(edit self, path: [P.Choice]) {
-  proved require not @position.is_start_due and @position.untried.is_empty()
-
-  @back_up_to(0)
-  for choice in path {
-    if not @try_to_enter(choice) { return }
   }
 }
 

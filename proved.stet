@@ -106,6 +106,7 @@ pub fn next(edit search: Search<Walk>, budget: Budget, puzzle: Puzzle, target: [
   claim if result is :finished { search.is_finished() and search.state.trail.is_empty() }
   claim if result is :paused { search.steps == old search.steps + budget }
 
+  heed_edits(edit search, puzzle)
   for taken in 0..budget {
     invariant is_sound(search, puzzle) and search.steps == old search.steps + taken
 
@@ -168,6 +169,7 @@ fn real_run(edit search: Search<Walk>, budget: Budget, edit visitor: Visitor) {
 
 pub fn split(edit search: Search<Walk>, puzzle: Puzzle, target: [Int]) -> Job<Int>? {
   proved require is_sound(search, puzzle)
+  claim same as real_split
   claim is_sound(search, puzzle)
   claim puzzle.owed(old search.position, target)
     == puzzle.owed(search.position, target)
@@ -182,6 +184,7 @@ pub fn split(edit search: Search<Walk>, puzzle: Puzzle, target: [Int]) -> Job<In
 
   claim search.steps == old search.steps
 
+  heed_edits(edit search, puzzle)
   spec whole = search.position
   given = search.split()
   proof if given is some(job) {
@@ -191,6 +194,8 @@ pub fn split(edit search: Search<Walk>, puzzle: Puzzle, target: [Int]) -> Job<In
 
   given
 }
+
+fn real_split(edit search: Search<Walk>) -> Job<Int>? { search.split() }
 
 pub fn resume(puzzle: Puzzle, job: Job<Int>) -> Search<Walk> {
   claim same as real_resume
@@ -276,9 +281,12 @@ pub fn next_under_bound(edit search: Search<Walk>, budget: Budget, puzzle: Puzzl
   proved require is_in_step(search, puzzle)
   claim same as real_next
   claim is_in_step(search, puzzle)
+  claim if old search.is_path_in_doubt { puzzle.allows_all(search.path()) }
 
+  heed_edits(edit search, puzzle)
   for taken in 0..budget {
     invariant is_in_step(search, puzzle) and search.steps == old search.steps + taken
+    invariant if old search.is_path_in_doubt { puzzle.allows_all(search.path()) }
 
     if search.is_finished() { break }
     if step_under_bound(edit search, puzzle) { return :found }
@@ -301,9 +309,34 @@ pub fn next_after_edit(edit search: Search<Walk>, bound: Puzzle, budget: Budget)
 fn step_under_bound(edit search: Search<Walk>, puzzle: Puzzle) -> Bool {
   proved require is_in_step(search, puzzle) and not search.is_finished()
   claim is_in_step(search, puzzle)
+  claim if puzzle.allows_all(old search.position.path) { puzzle.allows_all(search.path()) }
 
   search.step()
 }
+
+// This is how `next` and `split` begin.
+fn heed_edits(edit search: Search<Walk>, puzzle: Puzzle) {
+  proved require is_in_step(search, puzzle)
+  claim same as real_heed_edits
+  claim is_in_step(search, puzzle) and search.steps == old search.steps
+  claim not search.is_path_in_doubt
+  claim if puzzle.allows_all(old search.position.path) {
+    identical(search.position, old search.position)
+  }
+
+  claim if old search.is_path_in_doubt {
+    puzzle.is_allowed_part(search.position, old search.position)
+  } else {
+    identical(search, old search)
+  }
+
+  if not search.is_path_in_doubt { return }
+  job = search.set_work_aside()
+  return_to(edit search, job.path, puzzle)
+  search.take_work_back(job)
+}
+
+fn real_heed_edits(edit search: Search<Walk>) { search.heed_edits() }
 
 // Stopping gives the state back just as it was given, however long the path is, and whatever a
 // bound has rejected.
@@ -335,13 +368,13 @@ pub fn estimate(
   proved require is_in_step(search, puzzle)
   claim same as real_estimate
   claim is_in_step(search, puzzle) and search.steps == old search.steps
-  claim if puzzle.allows_all(old search.position.path) { identical(search, old search) }
+  claim if puzzle.allows_all(old search.position.path) {
+    identical(search.position, old search.position) and identical(search.state, old search.state)
+  }
 
   // Otherwise it stops above the first rejected choice, and drops only what's under that.
-  claim puzzle.is_allowed_top(search.path(), old search.position.path)
-  claim search.position.untried
-    == (old search.position.untried).filter(branch => branch.depth <= search.path().size)
-  claim search.position.is_start_due == old search.position.is_start_due
+  claim puzzle.is_allowed_part(search.position, old search.position)
+  claim not search.is_path_in_doubt
 
   job = search.set_work_aside()
   return_to(edit search, job.path, puzzle)
@@ -349,7 +382,7 @@ pub fn estimate(
     average_probe(edit search, job, probes, edit rng, horizon else Int.max_value(), puzzle)
   return_to(edit search, job.path, puzzle)
   search.take_work_back(job)
-  if job.is_start_due {
+  if search.position.is_start_due {
     estimate.steps += 1.0
     if search.state.is_solution() { estimate.solutions += 1.0 }
   }

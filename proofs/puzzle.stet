@@ -75,6 +75,13 @@ spec fn Puzzle.is_allowed_top(self, top: [Int], path: [Int]) -> Bool {
     and (top.size == path.size or @rejected.has(path[..top.size + 1]))
 }
 
+// Whether `part` is the whole job, less just what's under the first rejected choice on its path.
+spec fn Puzzle.is_allowed_part(self, part: Job<Int>, whole: Job<Int>) -> Bool {
+  @is_allowed_top(part.path, whole.path)
+    and part.untried == whole.untried.filter(branch => branch.depth <= part.path.size)
+    and part.is_start_due == whole.is_start_due
+}
+
 // How often the plain recursive search of the state at `path` yields the target. It stops at the
 // target's depth, so that it ends.
 spec fn Puzzle.yields(self, path: [Int], target: [Int], levels: Int) -> Int {

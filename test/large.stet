@@ -7,13 +7,22 @@ import random
 const million = 1_000_000
 
 // Every level has `width` choices, and only choice 0 leads further down. Each leaf is a solution.
-data Comb { length: Int, width: Int, depth: Int = 0, is_on_tooth: Bool = false }
+// Nothing is allowed more than `limit` choices deep.
+data Comb {
+  length: Int,
+  width: Int,
+  limit: Int = million,
+  depth: Int = 0,
+  is_on_tooth: Bool = false,
+}
 
 Comb is Problem {
   fn list_choices(self, edit choices: List<Int>) {
     if @is_on_tooth or @depth == @length { return }
     for choice in 0..@width { choices.push(choice) }
   }
+
+  fn allows(self, _choice: Int) -> Bool { @depth < @limit }
 
   fn apply(edit self, choice: Int) {
     @depth += 1
@@ -70,8 +79,32 @@ fn check_one_long_run(length: Int) {
   if search.steps != 2 * expected - 1 { panic("it took {search.steps} steps") }
 }
 
+// As branch and bound does, this edits the state after every solution.
+fn check_many_edits(start: Comb) {
+  var search = Search.new(start), found = 0
+  while search.next(unlimited) is :found {
+    found += 1
+    search.edit_state(_ => {})
+  }
+
+  if found != start.width { panic("found {found} solutions between edits") }
+}
+
+fn check_deep_rejection(length: Int) {
+  var search = Search.new(Comb { length, width: 2 }), found = 0
+  _ = search.next(unlimited)
+  for limit in reverse length / 2..length { search.edit_state(comb => comb.limit = limit) }
+  search.run(unlimited, (_, _) => found += 1)
+  if found != length / 2 { panic("found {found} solutions above the limit") }
+
+  // The first solution, a step for each tooth that's left, and one for the rejected tooth.
+  if search.steps != length + 1 + found + 1 { panic("it took {search.steps} steps") }
+}
+
 fn main() {
   check_one_long_run(24)
   check(Comb { length: million, width: 2 })
   check(Comb { length: 1, width: million })
+  check_many_edits(Comb { length: 1, width: million })
+  check_deep_rejection(million)
 }
