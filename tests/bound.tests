@@ -211,3 +211,72 @@ test "a search is finished if all its work is under the rejected choice" {
   expect search.next(5) == :finished and search.steps == steps and search.is_finished()
   expect search.state.bits.is_empty() and strokes()[before..] == [:erase(0), :erase(1)]
 }
+
+test "the path is undone and applied again just once, however many edits there were" {
+  var search = found_first(3)
+  for _ in 0..each(1, 5) {
+    search.edit_state(_ => {})
+  }
+
+  if each(false, true) { _ = search.split() }
+  expect search.next(0) == :paused and search.next(0) == :paused
+  expect search.path() == [0, 0, 0] and search.steps == 4
+  expect strokes()[3..] == List.filled(3, Stroke.erase(0)) + List.filled(3, Stroke.write(0))
+  expect search.next(1) == :found and search.path() == [0, 0, 1]
+}
+
+test "an edit before the first step doesn't lose a start that's a solution" {
+  var search = Search.new(Word { length: 0 })
+  ban(edit search, 0, 0)
+  expect rest(after(each(Interlude.all), search)) == ([[]], 1)
+}
+
+test "dropped work doesn't come back when the bound is loosened" {
+  var search = found_first(2)
+  ban(edit search, 0, 0)
+  expect search.next(0) == :paused
+  search.edit_state(word => word.bans.clear())
+  expect rest(search) == ([[1, 0], [1, 1]], 3)
+}
+
+// A word whose bound is kept outside its state.
+port Censor {
+  bans() -> List<Ban>
+}
+
+type Lenient {}
+
+Lenient is Censor {
+  fn bans(self) -> List<Ban> { [] }
+}
+
+with Censor = Lenient {}
+
+data Censored { word: Word }
+
+Censored is Problem {
+  fn list_choices(self, edit choices: List<Int>) { @word.list_choices(edit choices) }
+  fn allows(self, bit: Int) -> Bool { not Censor.bans().has(Ban { place: @word.bits.size, bit }) }
+  fn apply(edit self, bit: Int) { @word.apply(bit) }
+  fn undo(edit self, bit: Int) { @word.undo(bit) }
+  fn is_solution(self) -> Bool { @word.is_solution() }
+}
+
+test "an edit that changes nothing tells a search of a bound outside its state" {
+  var search = Search.new(Censored { word: Word { length: 2 } })
+  expect search.next(unlimited) == :found
+  Censor.bans.answer_next([Ban { place: 0, bit: 0 }])
+  search.edit_state(_ => {})
+  expect search.next(unlimited) == :found and search.path() == [1, 0]
+}
+
+test "a search that's never edited asks about each choice once, and applies it once" {
+  var search = Search.new(Censored { word: Word { length: 3 } })
+  budget = each(1, 3, unlimited)
+  while search.next(budget) is not :finished { _ = search.next(0) }
+  expect Censor.bans.calls.size == 14 and strokes().size == 2 * 14
+
+  var giver = Search.new(Censored { word: Word { length: 3 } })
+  expect giver.next(unlimited) == :found and giver.split() is not none
+  expect Censor.bans.calls.size == 14 + 3 and strokes().size == 2 * 14 + 3
+}

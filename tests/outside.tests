@@ -138,6 +138,18 @@ test "whatever is called, just the path is in force, and only rejected work is l
   }
 }
 
+test "after a bound has rejected the path, estimates are right on average" {
+  var search = two_doors_in(), rng = random.new(1), found = 0
+  seal(edit search, copy search.path()[..each(1, 2)])
+  estimates = List.filled_by(4000, _ => search.estimate(2, edit rng))
+  before = search.steps
+  search.run(unlimited, (_, _) => found += 1)
+  steps = F64(search.steps - before)
+  expect found > 0
+  expect (estimates.sum(estimate => estimate.steps) / 4000.0 / steps - 1.0).abs() < 0.06
+  expect (estimates.sum(estimate => estimate.solutions) / 4000.0 / F64(found) - 1.0).abs() < 0.06
+}
+
 // A slow model of a search under a bound, which uses nothing from the package. It lists every
 // place that a step could try, with the next one last, and strikes out what's under a sealed one.
 data Tour { shape: Shape, left: List<List<Int>>, sealed: Set<List<Int>> = Set(), done: Answer }
