@@ -195,7 +195,11 @@ pub fn split(edit search: Search<Walk>, puzzle: Puzzle, target: [Int]) -> Job<In
   given
 }
 
-fn real_split(edit search: Search<Walk>) -> Job<Int>? { search.split() }
+fn real_split(edit search: Search<Walk>) -> Job<Int>? {
+  claim before Walk.apply(_, choice) { last Walk.allows(_, choice) returned true }
+
+  search.split()
+}
 
 pub fn resume(puzzle: Puzzle, job: Job<Int>) -> Search<Walk> {
   claim same as real_resume
@@ -210,6 +214,7 @@ pub fn resume(puzzle: Puzzle, job: Job<Int>) -> Search<Walk> {
   claim if puzzle.lists_all(job) { succeeds }
 
   claim if succeeds { is_sound(result, puzzle) and result.steps == 0 }
+  claim if succeeds { not result.is_path_in_doubt }
   claim if succeeds and puzzle.allows_all(job.path) { identical(result.position, job) }
 
   // Otherwise it stops above the first rejected choice, and drops only what's under that.
@@ -226,6 +231,7 @@ pub fn resume(puzzle: Puzzle, job: Job<Int>) -> Search<Walk> {
     invariant is_in_step(search, puzzle) and puzzle.allows_all(search.path())
     invariant puzzle.lists_all_above(job, depth)
     invariant identical(search.path(), job.path[..depth]) and search.position.untried.is_empty()
+    invariant not search.is_path_in_doubt
 
     if not lists_choices_of(search, job) {
       search.back_up_to(0)
@@ -263,6 +269,7 @@ pub fn tighten(edit search: Search<Walk>, rejected: [Int]) {
   }
 
   claim identical(search.position, old search.position) and search.steps == old search.steps
+  claim is_told(search, search.state.puzzle)
   claim search.state.trail == old search.state.trail and search.state.puzzle.rejected.has(rejected)
 
   search.edit_state(walk => { _ = walk.puzzle.rejected.add(rejected) })
@@ -276,17 +283,17 @@ pub fn edit_state(edit search: Search<Walk>, mark: Int) {
 }
 
 // Even under a path that's now rejected, `next` undoes its choices in reverse order, and enters no
-// branch that's rejected.
+// branch that's rejected. If `edit_state` told it of the bound, it ends up under none either.
 pub fn next_under_bound(edit search: Search<Walk>, budget: Budget, puzzle: Puzzle) -> Outcome {
   proved require is_in_step(search, puzzle)
   claim same as real_next
   claim is_in_step(search, puzzle)
-  claim if old search.is_path_in_doubt { puzzle.allows_all(search.path()) }
+  claim if is_told(old search, puzzle) { puzzle.allows_all(search.path()) }
 
   heed_edits(edit search, puzzle)
   for taken in 0..budget {
     invariant is_in_step(search, puzzle) and search.steps == old search.steps + taken
-    invariant if old search.is_path_in_doubt { puzzle.allows_all(search.path()) }
+    invariant if is_told(old search, puzzle) { puzzle.allows_all(search.path()) }
 
     if search.is_finished() { break }
     if step_under_bound(edit search, puzzle) { return :found }
@@ -304,6 +311,76 @@ pub fn next_after_edit(edit search: Search<Walk>, bound: Puzzle, budget: Budget)
 
   search.edit_state(walk => walk.puzzle = bound)
   next_under_bound(edit search, budget, bound)
+}
+
+// `run` undoes in reverse order too, and visits nothing under a choice that an edit has rejected.
+pub fn run_under_bound(
+  edit search: Search<Walk>,
+  budget: Budget,
+  edit visitor: Visitor,
+  puzzle: Puzzle,
+) {
+  proved require is_in_step(search, puzzle) and is_told(search, puzzle)
+  proved require every path in visitor.paths { puzzle.allows_all(path) }
+  claim same as real_run
+  claim is_in_step(search, puzzle) and puzzle.allows_all(search.path())
+  claim every path in visitor.paths { puzzle.allows_all(path) }
+
+  steps_before = search.steps
+  while next_under_bound(edit search, budget - (search.steps - steps_before), puzzle) is :found {
+    invariant is_in_step(search, puzzle) and is_told(search, puzzle)
+    invariant every path in visitor.paths { puzzle.allows_all(path) }
+
+    visitor.visit(search.state, search.path())
+  }
+}
+
+// All of a job's branches leave from its path, so `split` gives nothing from under a choice that an
+// edit has rejected.
+pub fn split_under_bound(edit search: Search<Walk>, puzzle: Puzzle) -> Job<Int>? {
+  proved require is_in_step(search, puzzle) and is_told(search, puzzle)
+  claim same as real_split
+  claim is_in_step(search, puzzle) and puzzle.allows_all(search.path())
+  claim if result is some(job) { puzzle.allows_all(job.path) }
+
+  heed_edits(edit search, puzzle)
+  search.split()
+}
+
+pub data Ways { straight: Search<Walk>, resumed: Search<Walk>, estimated: Search<Walk> }
+
+// After an edit, the search goes on from the same state with the same work, whether it carries
+// straight on, is resumed or is estimated. None of them takes a step to get there. It's then sound
+// under the new bound, so the claims on `next`, `run` and `split` hold from there on.
+pub fn go_on_after_edit(
+  take search: Search<Walk>,
+  bound: Puzzle,
+  probes: ProbeCount,
+  edit rng: Rng,
+  horizon: Size?,
+) -> Ways {
+  proved require is_in_step(search, search.state.puzzle) and bound.lists_all(search.position)
+  claim succeeds and is_sound(result.straight, bound)
+  claim succeeds and bound.is_allowed_part(result.straight.position, old search.position)
+  claim succeeds and are_alike(result.straight, result.resumed)
+  claim succeeds and are_alike(result.straight, result.estimated)
+  claim succeeds and result.straight.steps == old search.steps
+  claim succeeds and result.estimated.steps == old search.steps and result.resumed.steps == 0
+
+  var straight = search
+  straight.edit_state(walk => walk.puzzle = bound)
+  spec job = straight.position
+  resumed = resume(bound, straight.position)
+  var estimated = copy straight
+  _ = estimate(edit estimated, probes, edit rng, horizon, bound)
+  heed_edits(edit straight, bound)
+  proof {
+    top_is_listed(bound, job, straight.position)
+    allowed_top_is_unique(bound, straight.path(), resumed.path(), job.path)
+    allowed_top_is_unique(bound, straight.path(), estimated.path(), job.path)
+  }
+
+  Ways { straight, resumed, estimated }
 }
 
 fn step_under_bound(edit search: Search<Walk>, puzzle: Puzzle) -> Bool {

@@ -75,6 +75,15 @@ proof fn top_is_listed(puzzle: Puzzle, whole: Job<Int>, top: Job<Int>) {
   }
 }
 
+proof fn allowed_top_is_unique(puzzle: Puzzle, a: [Int], b: [Int], path: [Int]) {
+  require puzzle.is_allowed_top(a, path), puzzle.is_allowed_top(b, path)
+  claim a == b
+
+  prove if a.size < b.size { b[..a.size + 1] == path[..a.size + 1] }
+  prove if b.size < a.size { a[..b.size + 1] == path[..b.size + 1] }
+  prove a.size == b.size
+}
+
 spec fn untried_at(untried: [Branch<Int>], depth: Int) -> [Int] {
   untried.filter(branch => branch.depth == depth).map(branch => branch.choice)
 }

@@ -59,6 +59,19 @@ spec fn is_in_step(search: Search<Walk>, puzzle: Puzzle) -> Bool {
     and search.listed.is_empty()
 }
 
+// Any bound that has rejected the search's path came by `edit_state`.
+spec fn is_told(search: Search<Walk>, puzzle: Puzzle) -> Bool {
+  search.is_path_in_doubt or puzzle.allows_all(search.position.path)
+}
+
+// The two differ at most in how many steps they've counted.
+spec fn are_alike(a: Search<Walk>, b: Search<Walk>) -> Bool {
+  identical(a.state, b.state)
+    and identical(a.position, b.position)
+    and a.listed == b.listed
+    and a.is_path_in_doubt == b.is_path_in_doubt
+}
+
 // A search whose work has been set aside, for probes to use.
 spec fn is_scout(search: Search<Walk>, puzzle: Puzzle) -> Bool {
   is_in_step(search, puzzle) and search.is_finished()
