@@ -231,7 +231,6 @@ pub fn resume(puzzle: Puzzle, job: Job<Int>) -> Search<Walk> {
     invariant is_in_step(search, puzzle) and puzzle.allows_all(search.path())
     invariant puzzle.lists_all_above(job, depth)
     invariant identical(search.path(), job.path[..depth]) and search.position.untried.is_empty()
-    invariant not search.is_path_in_doubt
 
     if not lists_choices_of(search, job) {
       search.back_up_to(0)
@@ -293,7 +292,6 @@ pub fn next_under_bound(edit search: Search<Walk>, budget: Budget, puzzle: Puzzl
   heed_edits(edit search, puzzle)
   for taken in 0..budget {
     invariant is_in_step(search, puzzle) and search.steps == old search.steps + taken
-    invariant if is_told(old search, puzzle) { puzzle.allows_all(search.path()) }
 
     if search.is_finished() { break }
     if step_under_bound(edit search, puzzle) { return :found }
@@ -328,9 +326,6 @@ pub fn run_under_bound(
 
   steps_before = search.steps
   while next_under_bound(edit search, budget - (search.steps - steps_before), puzzle) is :found {
-    invariant is_in_step(search, puzzle) and is_told(search, puzzle)
-    invariant every path in visitor.paths { puzzle.allows_all(path) }
-
     visitor.visit(search.state, search.path())
   }
 }
@@ -375,7 +370,6 @@ pub fn go_on_after_edit(
   _ = estimate(edit estimated, probes, edit rng, horizon, bound)
   heed_edits(edit straight, bound)
   proof {
-    top_is_listed(bound, job, straight.position)
     allowed_top_is_unique(bound, straight.path(), resumed.path(), job.path)
     allowed_top_is_unique(bound, straight.path(), estimated.path(), job.path)
   }

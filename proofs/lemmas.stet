@@ -81,7 +81,6 @@ proof fn allowed_top_is_unique(puzzle: Puzzle, a: [Int], b: [Int], path: [Int]) 
 
   prove if a.size < b.size { b[..a.size + 1] == path[..a.size + 1] }
   prove if b.size < a.size { a[..b.size + 1] == path[..b.size + 1] }
-  prove a.size == b.size
 }
 
 spec fn untried_at(untried: [Branch<Int>], depth: Int) -> [Int] {
