@@ -1,22 +1,10 @@
 # Notes
 
 ## Open questions
-- SPEC.md doesn't say whether a search goes on below a solution. It does, since stopping would
-  silently lose answers to problems such as "every subset that fits". To stop, list no choices.
-- SPEC.md doesn't say what to do when a job's own path is rejected by the time that it's resumed,
-  as when a bound has tightened. The work under that choice is dropped, as any rejected branch is,
-  and it isn't an error. The choices under it aren't checked, since that would mean entering it.
-  A search that's already under that choice carries on there, and asks only about each new choice. So
-  the two differ if a bound rejects a choice but allows a solution under it. Should they agree? The
-  alternative is for `edit_state` to check the whole path again, and leave what's rejected.
-- An estimate drops the work under a rejected choice on the search's path, as `resume` does. It has to
-  undo the path to probe, and can't enter that choice to get back. The alternative is to probe a copy,
-  which leaves the search alone, but undoes choices twice if `undo` changes something outside the state.
-- Should `resume` notice a start that lists more choices than the job's own did? It accepts one, and
-  never tries the extra choices. A job can't tell them from ones that were tried or given away, unless
-  it also holds a fingerprint of the start, which users would have to supply.
-- Should a refused `resume` give the start back? It undoes its choices and drops it, which matters only
-  for a state that can't be copied. The alternative is to return the start in `WrongState`.
+- Should rules 6 and 7 cover a state whose order of choices depends on what was undone before? They
+  hold only for a fixed order. An estimate, a resume and an edit all undo the path and apply it again,
+  after which such a state may yield its solutions in another order. README.md says so. The
+  alternative is to require a fixed order, which rules out states that keep their choices in a Set.
 
 ## Rules that must always hold
 1. However I pause or split a search, its pieces together yield every solution of the unsplit search
@@ -39,3 +27,5 @@
 - If `run`'s `visit` fails, that solution counts as yielded, and the search stays on it.
 - A resumed search counts its `steps` from 0, and has all of the job's path in force.
 - An estimate is infinite if its probes add up to more than a float can hold.
+- `position` and `is_finished()` still count the work under a rejected choice until the search leaves
+  it. So does `Job.split` on a copy of that position, whose pieces have to be resumed under the bound.

@@ -75,9 +75,9 @@ and run `tmp/queens 14`, which takes 378 million steps, and under 2 seconds on f
 | `run(budget, visit)` | Calls `visit(state, path)` for each solution within the budget. Then ask `is_finished()`. |
 | `position` | The work that's left, as a `Job`. It can be written as JSON or bytes if your choices can. |
 | `split()` | Gives away half of the branches nearest to the start, as a `Job`, or none if fewer than two branches are left. A `Job` has `split()` too. |
-| `Search.resume(start, job)` | Takes up a job. It fails with `WrongState` if the state doesn't list the job's choices. |
+| `Search.resume(start, job)` | Takes up a job. It fails with `WrongState` if the state doesn't list the job's choices. It then undoes what it applied, and doesn't give the start back. |
 | `estimate(probes, edit rng)` | Guesses the `steps` and `solutions` that are left, by random probes, and then puts the state back. |
-| `edit_state(change)` | Changes something that `apply` and `undo` leave alone, such as a best score. |
+| `edit_state(change)` | Changes something that `apply` and `undo` leave alone, such as a best score. The search stays where it is until your next call that moves it. |
 | `stop()` | Undoes the choices in force, and returns the starting state. |
 
 ## Using it well
@@ -85,19 +85,29 @@ and run `tmp/queens 14`, which takes 378 million steps, and under 2 seconds on f
   free, and so is getting back to a job's place, so the pieces' `steps` add up to the whole search's.
 - **The search goes on below a solution.** List no choices there if you don't want that.
 - **Your functions should depend only on the start and the choices in force,** and `undo` has to
-  reverse `apply`. The order of the choices may vary. If `undo` needs to know more than the choice,
-  keep a stack in your state.
+  reverse `apply`. If `undo` needs to know more than the choice, keep a stack in your state. The
+  order of the choices may vary, but then a resume, an estimate or an edit may change the order of the
+  solutions.
 - **For branch and bound,** test the bound in `allows`, and tighten it with `edit_state`. Don't use it
-  in `list_choices`, or `resume` may refuse a job that was made under a looser bound. Reject a choice
-  only if you want nothing under it, since a search that has already entered it may carry on there.
+  in `list_choices`, or `resume` may refuse a job that was made under a looser bound. While a bound
+  only tightens, saving, resuming and estimating don't change the solutions, their order or the steps.
+- **Rejecting a choice drops all the work under it, even if the search is already there.** `edit_state`
+  leaves `path()`, `position` and the choices in force alone, so you can still read a solution. The
+  first `next` or `run` after it, even with a budget of 0, begins by leaving the first choice on the
+  path that's now rejected. To judge each choice in the state that it was made in, it undoes the path
+  and applies it again. That takes no steps, and happens once, however many edits there were. If a
+  `split` or an `estimate` comes first, it does this instead, so read the solution before you call one.
+- **A bound has two limits.** Dropped work doesn't come back if the bound is loosened. And a search
+  can't notice a bound that changes outside its state, so tell it by calling `edit_state(_ => {})`.
+- **A job whose path is now rejected resumes without an error.** It stops above that choice, and drops
+  the work under it.
 - **Run each job once, from the same start.** A position that was saved before a split still has the
   work that was given away. A job holds nothing of the state, so `resume` can't notice a different
-  start that lists the job's choices, even if it lists more.
+  start that lists the job's choices, even if it lists more. It accepts that start, needs no
+  fingerprint of it, and never tries the extra choices.
 - **An estimate is right on average,** but is usually too low if most of the work is in a few rare
   branches. If a path may never end, pass `horizon:` to count only that many choices deep.
-- **An estimate undoes the search's path and applies it again,** as `stop` and `resume` would. If a
-  bound now rejects a choice on that path, both `estimate` and `resume` stop above it, and drop the
-  work under it. So read a solution before you tighten the bound and ask for an estimate.
+- **An estimate undoes the search's path and applies it again,** as `stop` and `resume` would.
 - **`apply` and `undo` may change something outside your state,** since the package never copies it.
   If they don't, you can estimate a copy of the search, and leave the original untouched.
 
@@ -119,17 +129,23 @@ These are proved in proved.stet, of the calls that you make, for any budget and 
   path is now rejected, it drops just the work under that, and doesn't check it.
 - **An estimate undoes its probes,** in reverse order, and leaves the search just as it was. If a
   choice on the path is now rejected, it stops above that, and drops just the work under it.
+- **Nothing is yielded under a choice that an edit has rejected.** After `edit_state`, `next` and `run`
+  never stop under one, and `split` gives away no job whose path has one.
+- **After an edit, carrying on, resuming and estimating agree.** Each comes to the same state with the
+  same work left, and takes no step to get there. Just the work under the first rejected choice on
+  the path is dropped. The rules above then hold of what's left, under the new bound.
 
 ### Where the proofs stop
 - They're about a problem that's given as tables of choices, rejections and solutions. That can stand
   for any finite search whose functions keep to the rules above and list choices in a fixed order.
 - The tables don't change during a call. If a bound rejects more between calls, it's still proved that
-  `allows` is obeyed, that the budget is kept, and that `next`, `estimate` and `stop` undo in reverse
-  order. `edit_state` makes its change once, and leaves the position alone. Which solutions are then
-  yielded is only tested, and so is the order in which `run` undoes.
+  `allows` is obeyed, that the budget is kept, and that choices are undone in reverse order.
+  `edit_state` makes its change once, and leaves the position alone. The proofs take one edit at a
+  time, of a bound that leaves the job's choices listed. What a whole run with many edits yields is
+  only tested.
 - They're about calls that return. They don't show that a call ends, or that it doesn't panic.
-- proved.stet repeats the loops of `next`, `run`, `resume` and `estimate`, and proves that each copy
-  does just what the real one does. If you change one of those loops, change its copy too.
+- proved.stet repeats the bodies of `next`, `run`, `split`, `resume`, `estimate` and some helpers, and
+  proves that each copy does just what the real one does. If you change one, change its copies too.
 
 ## What's checked at run time
 A job that's read from JSON or bytes is refused if it contradicts itself: if it has a branch beyond
@@ -143,7 +159,11 @@ makes are proved not to. A negative budget, or fewer than one probe, is a panic.
 - That a job reads back from JSON and bytes as it was written, and that one which contradicts itself
   doesn't.
 - Branch and bound, against a recursive version, and states that list their choices in a varying order.
+- That under any mix of edits, splits, resumes and estimates, the solutions, their order and the steps
+  are those of a slow model.
+- That the path is applied again just once after any number of edits, and not by `next`, `run` or
+  `split` if there were none.
 - States that change something outside themselves, under any mix of calls and bounds.
 - The estimates' values, and that they're right on average.
-- test/large.stet runs a search that's a million choices deep, one that's a million wide, and one
-  call of 33 million steps.
+- test/large.stet runs a search that's a million choices deep, one that's a million wide, one with
+  an edit after each of a million solutions, and one call of 33 million steps.
