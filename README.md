@@ -138,7 +138,7 @@ These are proved in proved.stet, of the calls that you make, for any budget and 
 ### Where the proofs stop
 - They're about a problem that's given as tables of choices, rejections and solutions. That can stand
   for any finite search whose functions keep to the rules above and list choices in a fixed order.
-- The tables don't change during a call. If a bound rejects more between calls, it's still proved that
+- The tables don't change during a call. If an edit rejects more between calls, it's still proved that
   `allows` is obeyed, that the budget is kept, and that choices are undone in reverse order.
   `edit_state` makes its change once, and leaves the position alone. The proofs take one edit at a
   time, of a bound that leaves the job's choices listed. What a whole run with many edits yields is

@@ -5,8 +5,6 @@ pub module
 
 part job, estimate
 
-import hint
-
 // What a search needs from your state. What it lists, allows and calls a solution should depend
 // only on the starting state and the choices in force, or the pieces of a search may disagree.
 pub trait Problem {
@@ -160,6 +158,10 @@ pub fn Search.next(edit self, budget: Budget) -> Outcome {
   claim if result is :finished { @is_finished() and @path().is_empty() }
 
   @heed_edits()
+  @advance(budget)
+}
+
+internal fn Search.advance(edit self, budget: Budget) -> Outcome {
   for taken in 0..budget {
     invariant @steps == old @steps + taken
 
@@ -182,8 +184,10 @@ pub fn Search.run<P: Problem + Owned, E>(
   claim old @steps <= @steps <= old @steps + budget
   claim if succeeds { @is_finished() or @steps == old @steps + budget }
 
+  // `visit` can't edit the state, so this stays out of the loop, which it would slow down.
+  @heed_edits()
   steps_before = @steps
-  while @next(budget - (@steps - steps_before)) is :found { visit(@state, @path()) }
+  while @advance(budget - (@steps - steps_before)) is :found { visit(@state, @path()) }
 }
 
 // Gives away some untried branches, which this search then skips. See `Job.split`. After
@@ -202,15 +206,9 @@ pub fn Search.edit_state(edit self, change: fn(edit P)) {
   @is_path_in_doubt = true
 }
 
-internal fn Search.heed_edits(edit self) {
-  if @is_path_in_doubt { @judge_path() }
-}
-
 // A choice can only be judged in the state that it was made in, so this undoes the whole path.
-fn Search.judge_path(edit self) {
-  // Inlined into `next`, this slowed down searches that never edit.
-  hint.no_inline()
-
+internal fn Search.heed_edits(edit self) {
+  if not @is_path_in_doubt { return }
   job = @set_work_aside()
   @return_to(job.path)
   @take_work_back(job)

@@ -107,6 +107,17 @@ pub fn next(edit search: Search<Walk>, budget: Budget, puzzle: Puzzle, target: [
   claim if result is :paused { search.steps == old search.steps + budget }
 
   heed_edits(edit search, puzzle)
+  advance(edit search, budget, puzzle, target)
+}
+
+fn advance(edit search: Search<Walk>, budget: Budget, puzzle: Puzzle, target: [Int]) -> Outcome {
+  proved require is_sound(search, puzzle)
+  claim same as real_advance
+  claim is_sound(search, puzzle)
+  claim puzzle.owed(old search.position, target)
+    == puzzle.owed(search.position, target)
+      + if result is :found and search.state.trail == target { 1 } else { 0 }
+
   for taken in 0..budget {
     invariant is_sound(search, puzzle) and search.steps == old search.steps + taken
 
@@ -133,6 +144,8 @@ fn real_next(edit search: Search<Walk>, budget: Budget) -> Outcome {
   search.next(budget)
 }
 
+fn real_advance(edit search: Search<Walk>, budget: Budget) -> Outcome { search.advance(budget) }
+
 // A call of `run` visits just the solutions that it stops owing, even if a visit fails.
 pub fn run(
   edit search: Search<Walk>,
@@ -153,8 +166,9 @@ pub fn run(
   // A visit that fails leaves the search on that solution.
   claim if fails { visitor.paths.last() == search.state.trail }
 
+  heed_edits(edit search, puzzle)
   steps_before = search.steps
-  while next(edit search, budget - (search.steps - steps_before), puzzle, target) is :found {
+  while advance(edit search, budget - (search.steps - steps_before), puzzle, target) is :found {
     invariant puzzle.owed(search.position, target) + visitor.paths.count_of(target) == total
 
     visitor.visit(search.state, search.path())
@@ -290,6 +304,15 @@ pub fn next_under_bound(edit search: Search<Walk>, budget: Budget, puzzle: Puzzl
   claim if is_told(old search, puzzle) { puzzle.allows_all(search.path()) }
 
   heed_edits(edit search, puzzle)
+  advance_under_bound(edit search, budget, puzzle)
+}
+
+fn advance_under_bound(edit search: Search<Walk>, budget: Budget, puzzle: Puzzle) -> Outcome {
+  proved require is_in_step(search, puzzle)
+  claim same as real_advance
+  claim is_in_step(search, puzzle)
+  claim if puzzle.allows_all(old search.position.path) { puzzle.allows_all(search.path()) }
+
   for taken in 0..budget {
     invariant is_in_step(search, puzzle) and search.steps == old search.steps + taken
 
@@ -324,8 +347,9 @@ pub fn run_under_bound(
   claim is_in_step(search, puzzle) and puzzle.allows_all(search.path())
   claim every path in visitor.paths { puzzle.allows_all(path) }
 
+  heed_edits(edit search, puzzle)
   steps_before = search.steps
-  while next_under_bound(edit search, budget - (search.steps - steps_before), puzzle) is :found {
+  while advance_under_bound(edit search, budget - (search.steps - steps_before), puzzle) is :found {
     visitor.visit(search.state, search.path())
   }
 }
@@ -385,7 +409,7 @@ fn step_under_bound(edit search: Search<Walk>, puzzle: Puzzle) -> Bool {
   search.step()
 }
 
-// This is how `next` and `split` begin.
+// This is how `next`, `run` and `split` begin.
 fn heed_edits(edit search: Search<Walk>, puzzle: Puzzle) {
   proved require is_in_step(search, puzzle)
   claim same as real_heed_edits
