@@ -1,10 +1,7 @@
 # Notes
 
 ## Open questions
-- Should rules 6 and 7 cover a state whose order of choices depends on what was undone before? They
-  hold only for a fixed order. An estimate, a resume and an edit all undo the path and apply it again,
-  after which such a state may yield its solutions in another order. README.md says so. The
-  alternative is to require a fixed order, which rules out states that keep their choices in a Set.
+None.
 
 ## Rules that must always hold
 1. However I pause or split a search, its pieces together yield every solution of the unsplit search
@@ -19,6 +16,18 @@
 7. While my bound only tightens, saving and resuming at any point changes none of those either.
 8. Once `edit_state` has made me reject a choice, nothing under it is entered or yielded, and my
    choices are still undone in reverse order.
+9. Under a fixed bound, however reports are lost, late or repeated, a pool run to its end gives every
+   solution of its job exactly once, and totals the unsplit search's steps. After a restart from any
+   save, that's so of what I hadn't taken by that save.
+10. In search order, what I've taken from a pool is always the beginning of the unsplit search's
+    solutions.
+11. A pool accepts a report only if a loan with its number and its job is still out. A refused report
+    or recall changes nothing, and nor does an estimate.
+12. A turn keeps to its budget, and undoes its choices before it ends.
+13. A saved pool that contradicts itself is refused.
+
+What rules 6, 7 and 10 say of order is for states that list their choices in a fixed order. Other
+states still get every solution once.
 
 ## Other rules
 - A choice that's listed twice is two branches, and its solutions are yielded twice.
@@ -29,3 +38,5 @@
 - An estimate is infinite if its probes add up to more than a float can hold.
 - `position` and `is_finished()` still count the work under a rejected choice until the search leaves
   it. So does `Job.split` on a copy of that position, whose pieces have to be resumed under the bound.
+- A pool is done once all its work has been reported, even if it still has solutions to take.
+- Solutions that a pool has accepted stay, even if a later turn's bound would reject them.
