@@ -1,0 +1,35 @@
+// The words that the pool's tests search, and shorthands for using a pool.
+import backtrack { Job, Loan, Pool, Problem, Search }
+
+// It's a solution once it has its full length.
+pub data Word { length: Int, bits: List<Int> = [] }
+
+pub Word is Problem {
+  fn list_choices(self, edit choices: List<Int>) {
+    if @bits.size < @length { choices.extend([0, 1]) }
+  }
+
+  fn apply(edit self, bit: Int) { @bits.push(bit) }
+  fn undo(edit self, _bit: Int) { _ = @bits.pop() }
+  fn is_solution(self) -> Bool { @bits.size == @length }
+}
+
+pub const two_bits = Word { length: 2 }
+
+pub type PathPool = Pool<Int>
+
+pub fn new_pool(start: Word = two_bits) -> PathPool { Pool.new(Search.new(start).position) }
+
+pub fn lend(edit pool: PathPool) -> Loan<Int> {
+  :loan(loan) = pool.lend() else panic("there was nothing to lend")
+  loan
+}
+
+pub fn numbers_out(pool: PathPool) -> List<Int> { pool.loans().map(loan => Int(loan.number)) }
+
+// The path into each of a job's branches, in the search's order. An empty one is the start.
+pub fn branches(job: Job<Int>) -> List<List<Int>> {
+  var paths = job.untried.map(branch => job.path[..branch.depth] + [branch.choice])
+  if job.is_start_due { paths.push([]) }
+  paths.reversed()
+}
