@@ -3,7 +3,7 @@
 
 pub module
 
-part job, estimate, pool
+part job, estimate, pool, turn
 
 // What a search needs from your state. What it lists, allows and calls a solution should depend
 // only on the starting state and the choices in force, or the pieces of a search may disagree.

@@ -1,14 +1,15 @@
 // The words that the pool's tests search, and shorthands for using a pool.
-import backtrack { Job, Loan, Pool, Problem, Search }
+import backtrack { Budget, Job, Loan, Pool, Problem, Report, Search, unlimited }
 
-// It's a solution once it has its full length.
-pub data Word { length: Int, bits: List<Int> = [] }
+// It's a solution once it has its full length. Its bound rejects 0 at the place `no_zero_at`.
+pub data Word { length: Int, no_zero_at: Int? = none, bits: List<Int> = [] }
 
 pub Word is Problem {
   fn list_choices(self, edit choices: List<Int>) {
     if @bits.size < @length { choices.extend([0, 1]) }
   }
 
+  fn allows(self, bit: Int) -> Bool { bit != 0 or @no_zero_at != @bits.size }
   fn apply(edit self, bit: Int) { @bits.push(bit) }
   fn undo(edit self, _bit: Int) { _ = @bits.pop() }
   fn is_solution(self) -> Bool { @bits.size == @length }
@@ -17,12 +18,17 @@ pub Word is Problem {
 pub const two_bits = Word { length: 2 }
 
 pub type PathPool = Pool<Int>
+pub type PathReport = Report<Int, List<Int>>
 
 pub fn new_pool(start: Word = two_bits) -> PathPool { Pool.new(Search.new(start).position) }
 
 pub fn lend(edit pool: PathPool) -> Loan<Int> {
   :loan(loan) = pool.lend() else panic("there was nothing to lend")
   loan
+}
+
+pub fn turn(loan: Loan<Int>, budget: Budget = unlimited, start: Word = two_bits) -> PathReport {
+  loan.take_turn(start, budget, (_, path) => copy path)
 }
 
 pub fn numbers_out(pool: PathPool) -> List<Int> { pool.loans().map(loan => Int(loan.number)) }
