@@ -17,29 +17,50 @@ pub type Offer<Choice: Owned> = loan(Loan<Choice>) | wait | done
 pub data NotOnLoan { number: Int }
 
 NotOnLoan is Shown {
-  fn text(self) -> Text { "that loan {@number} isn't out" }
+  fn text(self) -> Text { "no such loan is out under the number {@number}" }
 }
 
-pub type Pool<Choice: Owned> {
-  // All the work that hasn't been reported, in the search's order.
-  pieces: List<Piece<Choice>>,
+// In `:search` order, a solution can be taken once all the work before it has been reported. In
+// `:arrival` order, it can be taken as soon as its own report has been accepted.
+pub type SolutionOrder = search | arrival
+
+// A Solution is whatever the workers record of each one.
+pub type Pool<Choice: Owned, Solution: Owned> {
+  pub readonly order: SolutionOrder,
+
+  // The total of the steps in the reports that were accepted.
+  pub readonly steps: Budget = 0,
 
   loans_made: Int = 0,
+
+  // The solutions that can be taken now.
+  ready: Deque<Solution> = Deque(),
+
+  // All the work that hasn't been reported, in the search's order. Finished work has no piece, so
+  // there's at most one more of these than the most loans that have been out at once.
+  pieces: List<Piece<Choice, Solution>>,
 }
 
-// It's waiting if it has no loan number.
-data Piece<Choice: Owned> { job: Job<Choice>, loan_number: LoanNumber? = none }
+data Piece<Choice: Owned, Solution: Owned> {
+  job: Job<Choice>,
 
-pub fn Pool.new(take job: Job<Choice>) -> Pool<Choice> {
-  Pool { pieces: if job.is_empty() { [] } else { [Piece { job }] } }
+  // It's none while the job is waiting.
+  loan_number: LoanNumber? = none,
+
+  // The solutions that come after this job and before the next, which search order holds back.
+  held: Deque<Solution> = Deque(),
 }
 
-// Whether all the work has been reported.
+pub fn Pool.new(take job: Job<Choice>, order: SolutionOrder) -> Pool<Choice, Solution> {
+  Pool { order, pieces: if job.is_empty() { [] } else { [Piece { job }] } }
+}
+
+// Whether all the work has been reported. There may still be solutions to take.
 pub fn Pool.is_done(self) -> Bool { @pieces.is_empty() }
 
 // Lends the earliest job that's waiting. If it's the only one, the pool first splits it if it can,
 // and keeps the later part for the next worker.
-pub fn Pool.lend<Choice: Owned + Copy>(edit self) -> Offer<Choice> {
+pub fn Pool.lend<Choice: Owned + Copy, Solution: Owned>(edit self) -> Offer<Choice> {
   if @is_done() { return :done }
   at = @pieces.find_where(piece => piece.loan_number is none) else return :wait
   if @pieces.count(piece => piece.loan_number is none) == 1 { @split(at) }
@@ -50,13 +71,55 @@ pub fn Pool.lend<Choice: Owned + Copy>(edit self) -> Offer<Choice> {
   :loan(Loan { number, job: @pieces[at].job })
 }
 
-fn Pool.split<Choice: Owned + Copy>(edit self, at: Size) {
+fn Pool.split<Choice: Owned + Copy, Solution: Owned>(edit self, at: Size) {
   later = @pieces[at].job.split() else return
-  @pieces.insert(at + 1, Piece { job: later })
+  held = replace(edit @pieces[at].held, Deque())
+  @pieces.insert(at + 1, Piece { job: later, held })
 }
 
+// Ends the loan that the report answers, and leaves any unfinished work waiting. The job has to
+// match as well as the number, since a pool that's restarted from a save gives out its numbers
+// again.
+pub fn Pool.accept<Choice: Owned + Equal, Solution: Owned>(
+  edit self,
+  take report: Report<Choice, Solution>,
+) fails NotOnLoan {
+  Report { loan, solutions, steps, rest } = take report
+  at = @find_loan(loan.number) else fail NotOnLoan { number: loan.number }
+  if @pieces[at].job != loan.job { fail NotOnLoan { number: loan.number } }
+
+  @steps += steps
+  var found = Deque.of(solutions)
+  if rest.is_empty() {
+    join(edit found, @pieces.remove(at).held)
+  } else {
+    @pieces[at].job = rest
+    @pieces[at].loan_number = none
+  }
+
+  if at == 0 or @order is :arrival {
+    join(edit @ready, found)
+  } else {
+    join(edit @pieces[at - 1].held, found)
+  }
+}
+
+// Adds `later` to the end of `earlier`. Only the shorter one's items are moved, so that a report
+// doesn't pay for all the solutions that the pool holds.
+fn join<Item: Owned>(edit earlier: Deque<Item>, take later: Deque<Item>) {
+  if later.size <= earlier.size {
+    for item in take later { earlier.push_back(item) }
+  } else {
+    var front = replace(edit earlier, later)
+    while front.pop_back() is some(item) { earlier.push_front(item) }
+  }
+}
+
+// Removes and returns the next solution, or none if there's none that can be taken yet.
+pub fn Pool.take_solution(edit self) -> Solution? { @ready.pop_front() }
+
 // The loans that are out, in the search's order.
-pub fn Pool.loans<Choice: Owned + Copy>(self) -> List<Loan<Choice>> {
+pub fn Pool.loans<Choice: Owned + Copy, Solution: Owned>(self) -> List<Loan<Choice>> {
   @pieces.filter_map(piece => Loan { number: try piece.loan_number, job: piece.job })
 }
 
