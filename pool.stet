@@ -3,12 +3,18 @@
 
 part of backtrack
 
+import bytes { Bytes }
+import json { Json }
+
 pub type LoanNumber = Int where it >= 1
 
 // A job that a worker has been asked to do.
 pub type Loan<Choice: Owned> { pub readonly number: LoanNumber, pub readonly job: Job<Choice> }
+  claim not @job.is_empty(), "has no work"
 
 pub Loan is Equal
+pub Loan<Choice: Json> is Json
+pub Loan<Choice: Bytes<For>> is Bytes
 
 // `:wait` means that all the work is on loan, and some of it may yet come back.
 pub type Offer<Choice: Owned> = loan(Loan<Choice>) | wait | done
@@ -24,22 +30,44 @@ NotOnLoan is Shown {
 // `:arrival` order, it can be taken as soon as its own report has been accepted.
 pub type SolutionOrder = search | arrival
 
-// A Solution is whatever the workers record of each one.
+// A Solution is whatever the workers record of each one. No field has a default, so that a save
+// that has lost one is refused.
 pub type Pool<Choice: Owned, Solution: Owned> {
   pub readonly order: SolutionOrder,
 
   // The total of the steps in the reports that were accepted.
-  pub readonly steps: Budget = 0,
+  pub readonly steps: Budget,
 
-  loans_made: Int = 0,
+  loans_made: Size,
 
   // The solutions that can be taken now.
-  ready: Deque<Solution> = Deque(),
+  ready: Deque<Solution>,
 
   // All the work that hasn't been reported, in the search's order. Finished work has no piece, so
   // there's at most one more of these than the most loans that have been out at once.
   pieces: List<Piece<Choice, Solution>>,
 }
+  claim every piece in @pieces { not piece.job.is_empty() }, "has a job with no work"
+  claim every piece in @pieces { (piece.loan_number else 0) <= @loans_made },
+    "has a loan that it hasn't made"
+  claim every i in 0..@pieces.size {
+    @pieces[i].loan_number is none
+      or every j in 0..i { @pieces[j].loan_number != @pieces[i].loan_number }
+  },
+    "has two loans with one number"
+  claim every i in 1..@pieces.size { not @pieces[i].job.is_start_due }, "has work before its start"
+  claim @order is :arrival
+      or @ready.is_empty()
+      or every piece in @pieces { not piece.job.is_start_due },
+    "has a solution before its start"
+  claim @order is :search or every piece in @pieces { piece.held.is_empty() },
+    "holds solutions back in arrival order"
+  claim @ready.size + @pieces.sum(piece => piece.held.size) <= @steps,
+    "has more solutions than steps"
+
+pub Pool is Equal
+pub Pool<Choice: Json, Solution: Json + Copy> is Json
+pub Pool<Choice: Bytes<For>, Solution: Bytes<For> + Copy> is Bytes
 
 data Piece<Choice: Owned, Solution: Owned> {
   job: Job<Choice>,
@@ -48,11 +76,13 @@ data Piece<Choice: Owned, Solution: Owned> {
   loan_number: LoanNumber? = none,
 
   // The solutions that come after this job and before the next, which search order holds back.
-  held: Deque<Solution> = Deque(),
+  held: Deque<Solution>,
 }
 
 pub fn Pool.new(take job: Job<Choice>, order: SolutionOrder) -> Pool<Choice, Solution> {
-  Pool { order, pieces: if job.is_empty() { [] } else { [Piece { job }] } }
+  var pieces = List<Piece<Choice, Solution>>()
+  if not job.is_empty() { pieces.push(Piece { job, held: Deque() }) }
+  Pool { order, steps: 0, loans_made: 0, ready: Deque(), pieces }
 }
 
 // Whether all the work has been reported. There may still be solutions to take.

@@ -2,6 +2,9 @@
 
 part of backtrack
 
+import bytes { Bytes }
+import json { Json }
+
 // What came of one turn on a loan. A Solution is whatever the worker chose to record of each.
 pub type Report<Choice: Owned, Solution: Owned> {
   pub readonly loan: Loan<Choice>,
@@ -11,6 +14,13 @@ pub type Report<Choice: Owned, Solution: Owned> {
   // The part of the loan's job that the turn didn't get to. It's empty if the job was finished.
   pub readonly rest: Job<Choice>,
 }
+  claim @solutions.size <= @steps, "has more solutions than steps"
+  claim @rest.is_start_due == (@loan.job.is_start_due and @steps == 0),
+    "is wrong about whether the start is still due"
+
+pub Report is Equal
+pub Report<Choice: Json, Solution: Json> is Json
+pub Report<Choice: Bytes<For>, Solution: Bytes<For>> is Bytes
 
 // Works on the loan's job until it's finished or the budget is used up, and then undoes its
 // choices. `record` is given each solution and its path. `start` is judged as it is by

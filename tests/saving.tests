@@ -1,0 +1,195 @@
+// Pools, loans and reports as JSON and bytes.
+import backtrack { Branch, Loan, NotOnLoan, Pool, Search, SolutionOrder }
+import bytes { Bytes }
+import codec
+import json { Json }
+import ./words {
+  PathPool, PathReport, branches, finish, four_words, lend, new_pool, numbers_out, take_all, turn,
+  two_bits,
+}
+
+type Format = json | bytes
+
+fn reread(pool: PathPool, format: Format) -> PathPool {
+  match format {
+    :json => json.decode<PathPool>(json.encode(pool))
+    :bytes => bytes.try_decode<PathPool>(bytes.encode(pool)) else panic("it wasn't read")
+  }
+}
+
+test "a saved pool has its total and its untaken solutions" {
+  var pool = new_pool()
+  first = lend(edit pool)
+  pool.accept(turn(lend(edit pool)))
+  pool.accept(turn(first, 3))
+  expect take_all(edit pool) == [[0, 0]]
+  pool.accept(turn(lend(edit pool)))
+  expect pool.take_solution() == [0, 1]
+
+  var restarted = reread(pool, each(Format.all))
+  expect restarted.is_done() and restarted.steps == 7
+  expect take_all(edit restarted) == [[1, 0], [1, 1]]
+}
+
+test "after a restart, a report on another job with the same number is refused" {
+  var pool = new_pool()
+  _ = lend(edit pool)
+  _ = lend(edit pool)
+  var restarted = reread(pool, each(Format.all))
+  pool.recall(2)
+  stale = lend(edit pool)
+  expect stale.number == 3 and branches(stale.job) == [[1]]
+
+  expect numbers_out(restarted) == [1, 2]
+  restarted.recall_all()
+  third = lend(edit restarted)
+  expect third.number == 3 and branches(third.job) == [[], [0]]
+  before = copy restarted
+  expect restarted.accept(turn(stale)) fails NotOnLoan { number: 3 }
+  expect restarted == before
+
+  restarted.accept(turn(third))
+  finish(edit restarted)
+  expect take_all(edit restarted) == four_words and restarted.steps == 7
+}
+
+test "a solution may be recorded as none" {
+  var pool = Pool<Int, Int?>.new(Search.new(two_bits).position, :search)
+  while pool.lend() is :loan(loan) {
+    pool.accept(loan.take_turn(two_bits, 2, (_, path) => path.find(1)))
+  }
+
+  expect json.decode<Pool<Int, Int?>>(json.encode(pool)) == pool
+  expect bytes.try_decode<Pool<Int, Int?>>(bytes.encode(pool)) == pool
+  var taken = List<Int?>()
+  while pool.take_solution() is some(first_one) { taken.push(first_one) }
+  expect taken == [none, 1, 0, 0]
+}
+
+// It has a solution that's ready, a loan, one that's held back, and a job that's waiting.
+fn busy_pool() -> PathPool {
+  var pool = new_pool()
+  first = lend(edit pool)
+  pool.accept(turn(lend(edit pool), 2))
+  pool.accept(turn(first, 3))
+  _ = lend(edit pool)
+  pool
+}
+
+const saved_pool = `{"order":"search","steps":5,"loans_made":3,"ready":[[0,0]],"pieces":[`
+  + `{"job":{"is_start_due":false,"path":[0,0],"untried":[{"depth":1,"choice":1}]},`
+  + `"loan_number":3,"held":[[1,0]]},`
+  + `{"job":{"is_start_due":false,"path":[1,0],"untried":[{"depth":1,"choice":1}]},"held":[]}]}`
+
+const saved_loan =
+  `{"number":3,"job":{"is_start_due":false,"path":[0,0],"untried":[{"depth":1,"choice":1}]}}`
+
+const saved_report = `{"loan":`
+  + saved_loan
+  + `,"solutions":[[0,1]],"steps":1,`
+  + `"rest":{"is_start_due":false,"path":[],"untried":[]}}`
+
+test "the saved forms stay the same, and a restarted pool accepts a report from before" {
+  pool = busy_pool()
+  loan = pool.loans()[0]
+  expect json.encode(pool) == saved_pool and json.encode(loan) == saved_loan
+  expect json.encode(turn(loan)) == saved_report
+  expect codec.hex(bytes.encode(pool))
+    == "85df30bb63019dfaa6d0afa203188b0fa008f2036142010083901abb38b1c9a1029f6025d5010100420000"
+      + "e06083901abb38b1c9a1029f6025d5010100420100c09aa8056142000003"
+  expect codec.hex(bytes.encode(turn(loan)))
+    == "8440525c8f019d2ad76142000182766b08f20383901abb38b1c9a1029f6025d501010042000001"
+      + "83901abb38b1c9600040"
+
+  expect json.decode<Loan<Int>>(saved_loan) == loan
+  expect bytes.try_decode<Loan<Int>>(bytes.encode(loan)) == loan
+  expect bytes.try_decode<PathReport>(bytes.encode(turn(loan))) == turn(loan)
+  var restarted = json.decode<PathPool>(saved_pool)
+  restarted.accept(json.decode<PathReport>(saved_report))
+  finish(edit restarted)
+  expect take_all(edit restarted) == four_words and restarted.steps == 7
+}
+
+// These have a pool's saved form, and none of its rules.
+data ForgedPool is Json, Bytes {
+  order: SolutionOrder,
+  steps: Int,
+  loans_made: Int,
+  ready: List<List<Int>>,
+  pieces: List<ForgedPiece>,
+}
+
+data ForgedPiece { job: ForgedJob, loan_number: Int?, held: List<List<Int>> }
+data ForgedJob { is_start_due: Bool, path: List<Int>, untried: List<Branch<Int>> }
+
+test "a pool that contradicts itself can't be read, as JSON or as bytes" {
+  var forged = json.decode<ForgedPool>(saved_pool)
+  expect bytes.try_decode<PathPool>(bytes.encode(forged)) == busy_pool()
+  start = ForgedJob { is_start_due: true, path: [], untried: [] }
+  complaint = match each(0..11) {
+    0 => {
+      forged.pieces[1].loan_number = 3
+      "two loans with one number"
+    }
+    1 => {
+      forged.loans_made = 2
+      "a loan that it hasn't made"
+    }
+    2 => {
+      forged.pieces[0].loan_number = 0
+      "loan_number"
+    }
+    3 => {
+      forged.loans_made = -1
+      "loans_made"
+    }
+    4 => {
+      forged.steps = -1
+      "steps"
+    }
+    5 => {
+      forged.steps = 1
+      "more solutions than steps"
+    }
+    6 => {
+      forged.order = :arrival
+      "holds solutions back"
+    }
+    7 => {
+      forged.pieces[each(0, 1)].job.untried.clear()
+      "a job with no work"
+    }
+    8 => {
+      forged.pieces[1].job.path.clear()
+      "a branch beyond its path"
+    }
+    9 => {
+      forged.pieces[1].job = start
+      "work before its start"
+    }
+    else => {
+      forged.pieces[0].job = start
+      "a solution before its start"
+    }
+  }
+
+  expect json.decode<PathPool>(json.encode(forged)) fails error and "{error}".contains(complaint)
+  expect bytes.try_decode<PathPool>(bytes.encode(forged)) is none
+}
+
+test "a pool that has lost a field can't be read" {
+  field = each("order", "steps", "loans_made", "ready", "pieces", "job", "held")
+  expect json.try_decode<PathPool>(saved_pool.replace(field, "other")) is none
+}
+
+test "a loan or a report that contradicts itself can't be read" {
+  expect json.try_decode<Loan<Int>>(saved_loan.replace("3", "0")) is none
+  expect json.try_decode<Loan<Int>>(saved_loan.replace(`{"depth":1,"choice":1}`, "")) is none
+  (good, bad) = each(
+    (`"steps":1`, `"steps":0`),
+    (`"steps":1`, `"steps":-1`),
+    (`false,"path":[]`, `true,"path":[]`),
+    (`"number":3`, `"number":0`),
+  )
+  expect json.try_decode<PathReport>(saved_report.replace(good, bad)) is none
+}
