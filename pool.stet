@@ -5,6 +5,7 @@ part of backtrack
 
 import bytes { Bytes }
 import json { Json }
+import random { Rng }
 
 pub type LoanNumber = Int where it >= 1
 
@@ -165,4 +166,25 @@ pub fn Pool.recall_all(edit self) {
 
 fn Pool.find_loan(self, number: Int) -> Int? {
   @pieces.find_where(piece => piece.loan_number == number)
+}
+
+// Estimates the steps and the solutions in the work that hasn't been reported, whether it's waiting
+// or on loan. Each job gets `probes` of its own, as by `Search.resume` and `Search.estimate`.
+pub fn Pool.estimate<Choice: Owned + Copy + Key, Solution: Owned, P: Owned + Problem of Choice>(
+  self,
+  take start: P,
+  probes: ProbeCount,
+  edit rng: Rng,
+  horizon: Size? = none,
+) -> Estimate fails WrongState {
+  var state = start, total = Estimate { steps: 0.0, solutions: 0.0 }
+  for piece in @pieces {
+    var search = Search.resume(state, piece.job)
+    estimate = search.estimate(probes, edit rng, horizon)
+    total.steps += estimate.steps
+    total.solutions += estimate.solutions
+    state = search.stop()
+  }
+
+  total
 }

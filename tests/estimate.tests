@@ -1,6 +1,7 @@
-import backtrack { Estimate, Problem, Search, unlimited }
+import backtrack { Estimate, Pool, Problem, Search, WrongState, unlimited }
 import random
 import ./maze { Maze, Shape, finish, plain_search }
+import ./words { PathPool, Word, lend, new_pool, turn, two_bits }
 
 // Codes of a given length, in which no digit follows itself. Every allowed branch at one depth has
 // the same size, so there's no luck in a probe.
@@ -130,4 +131,54 @@ OnlyCode is Problem {
 test "a state that can't be copied can be estimated" {
   var search = Search.new(OnlyCode { code: Code { length: 3, base: 2 } }), rng = random.new(1)
   expect search.estimate(2, edit rng) == Estimate { steps: 15.0, solutions: 8.0 }
+}
+
+test "a pool's estimate counts its loans and its waiting jobs, and not what was reported" (
+  seed: Int,
+) {
+  var pool = new_pool(), rng = random.new(seed)
+  first = lend(edit pool)
+  expect pool.estimate(two_bits, 1, edit rng) == Estimate { steps: 7.0, solutions: 4.0 }
+  second = turn(lend(edit pool))
+  expect pool.estimate(two_bits, 3, edit rng) == Estimate { steps: 7.0, solutions: 4.0 }
+  pool.accept(second)
+  expect pool.accept(second) fails _
+  expect pool.estimate(two_bits, 3, edit rng) == Estimate { steps: 4.0, solutions: 2.0 }
+  pool.accept(turn(first))
+  expect pool.estimate(two_bits, 3, edit rng) == Estimate { steps: 0.0, solutions: 0.0 }
+}
+
+test "a pool's estimates of an uneven tree are right on average" {
+  start = Maze { shape: Shape { seed: u16(each(0..4)), height: 4 } }
+  var pool = PathPool.new(Search.new(start).position, :arrival), rng = random.new(1), found = 0
+  for _ in 0..3 {
+    if pool.lend() is :loan(loan) {
+      pool.accept(loan.take_turn(start, 2, (_, path) => copy path))
+    }
+
+    _ = pool.lend()
+  }
+
+  while pool.take_solution() is not none { found += 1 }
+  estimates = List.filled_by(4000, _ => pool.estimate(start, 1, edit rng))
+  whole = plain_search(start.shape)
+  expect is_mean_near(estimates.map(estimate => estimate.steps), whole.steps - pool.steps)
+  expect is_mean_near(estimates.map(estimate => estimate.solutions), whole.solutions.size - found)
+}
+
+test "a pool's estimate heeds a bound and a horizon, and refuses a wrong start" (seed: Int) {
+  start = Word { length: 3 }
+  var pool = new_pool(start), rng = random.new(seed)
+  pool.accept(turn(lend(edit pool), 3, start))
+  expect pool.estimate(Word { length: 3, no_zero_at: 1 }, 1, edit rng)
+    == Estimate { steps: 8.0, solutions: 4.0 }
+  expect pool.estimate(start, 1, edit rng, horizon: 2) == Estimate { steps: 4.0, solutions: 0.0 }
+  expect pool.estimate(two_bits, 1, edit rng) fails WrongState { depth: 2 }
+}
+
+test "a pool can be estimated from a state that can't be copied" {
+  code = Code { length: 3, base: 2 }
+  var pool = Pool<Int, Bool>.new(Search.new(code).position, :search), rng = random.new(1)
+  _ = pool.lend()
+  expect pool.estimate(OnlyCode { code }, 2, edit rng) == Estimate { steps: 15.0, solutions: 8.0 }
 }
