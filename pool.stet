@@ -51,11 +51,7 @@ pub type Pool<Choice: Owned, Solution: Owned> {
   claim every piece in @pieces { not piece.job.is_empty() }, "has a job with no work"
   claim every piece in @pieces { (piece.loan_number else 0) <= @loans_made },
     "has a loan that it hasn't made"
-  claim every i in 0..@pieces.size {
-    @pieces[i].loan_number is none
-      or every j in 0..i { @pieces[j].loan_number != @pieces[i].loan_number }
-  },
-    "has two loans with one number"
+  claim has_unique_numbers(@pieces), "has two loans with one number"
   claim every i in 1..@pieces.size { not @pieces[i].job.is_start_due }, "has work before its start"
   claim @order is :arrival
       or @ready.is_empty()
@@ -78,6 +74,16 @@ data Piece<Choice: Owned, Solution: Owned> {
 
   // The solutions that come after this job and before the next, which search order holds back.
   held: Deque<Solution>,
+}
+
+// A reader tests this, so it takes one pass.
+fn has_unique_numbers<Choice: Owned, Solution: Owned>(pieces: [Piece<Choice, Solution>]) -> Bool {
+  var seen = Set<Int>()
+  for piece in pieces {
+    if piece.loan_number is some(number) and not seen.add(number) { return false }
+  }
+
+  true
 }
 
 pub fn Pool.new(take job: Job<Choice>, order: SolutionOrder) -> Pool<Choice, Solution> {

@@ -1,6 +1,7 @@
 // Takes a very deep search and a very wide one through every call, to catch any that recurses or
-// takes quadratic time. A very long one is there to catch a solution that's lost late in a call.
-import backtrack { Job, Problem, Search, unlimited }
+// takes quadratic time. A very long one is there to catch a solution that's lost late in a call. A
+// pool makes millions of calls while it holds a million solutions.
+import backtrack { Job, Loan, Pool, Problem, Search, SolutionOrder, unlimited }
 import json
 import random
 
@@ -101,10 +102,59 @@ fn check_deep_rejection(length: Int) {
   if search.steps != length + 1 + found + 1 { panic("it took {search.steps} steps") }
 }
 
+fn lend(edit pool: Pool<Int, Int>) -> Loan<Int> {
+  :loan(loan) = pool.lend() else panic("there was nothing to lend")
+  loan
+}
+
+// The first half of the search is stalled until the second is done. Then it's done in pieces from
+// last to first, so that each piece's solutions go in front of all that are held.
+fn check_many_held(length: Int, order: SolutionOrder) {
+  start = Bits { length }
+  var pool = Pool<Int, Int>.new(Search.new(start).position, order)
+  stalled = lend(edit pool)
+  while pool.lend() is :loan(loan) {
+    pool.accept(loan.take_turn(start, 10, (bits, _) => bits.value))
+  }
+
+  pool = json.decode<Pool<Int, Int>>(json.encode(pool))
+  pool.recall(stalled.number)
+  while not pool.is_done() {
+    while pool.lend() is :loan(_) {}
+    last = pool.loans().last() else panic("no loan is out")
+    pool.accept(last.take_turn(start, 10, (bits, _) => bits.value))
+  }
+
+  var values = List<Int>()
+  while pool.take_solution() is some(value) { values.push(value) }
+  if order is :arrival { values.sort() }
+  if values != List.filled_by(1 << length, value => value) { panic("the solutions are wrong") }
+  if pool.steps != 2 * values.size - 1 { panic("the pool took {pool.steps} steps") }
+}
+
+fn check_pool(start: Comb) {
+  var pool = Pool<Int, Int>.new(Search.new(start).position, :search), rng = random.new(1), found = 0
+  expected = start.length * (start.width - 1) + 1
+  while pool.lend() is :loan(loan) {
+    _ = pool.estimate(start, 1, edit rng)
+    pool.accept(loan.take_turn(start, million, (comb, _) => comb.depth))
+    pool = json.decode<Pool<Int, Int>>(json.encode(pool))
+  }
+
+  while pool.take_solution() is not none { found += 1 }
+  if found != expected {
+    panic("the pool found {found} solutions, and not {expected}")
+  }
+}
+
 fn main() {
   check_one_long_run(24)
   check(Comb { length: million, width: 2 })
   check(Comb { length: 1, width: million })
   check_many_edits(Comb { length: 1, width: million })
   check_deep_rejection(million)
+  check_many_held(21, :search)
+  check_many_held(21, :arrival)
+  check_pool(Comb { length: million, width: 2 })
+  check_pool(Comb { length: 1, width: million })
 }
