@@ -1,6 +1,6 @@
 // Counts the ways to place N queens so that none attacks another. It finds one solution, saves the
-// search as JSON, and then shares the rest of the work among all the cores.
-import backtrack { Job, Problem, Search, unlimited }
+// search as JSON, and then has a pool share the rest of the work among all the cores.
+import backtrack { Job, Loan, Pool, Problem, Search, unlimited }
 import cores
 import json
 import random
@@ -45,31 +45,31 @@ fn Board.toggle(edit self, column: Int) {
 
 const steps_per_turn = 1_000_000
 
-data Turn { solutions: Int = 0, steps: Int = 0, jobs: List<Job<Int>> = [] }
+data Total { solutions: Int, steps: Int }
 
-// Works on a job for a while, and hands back what's left of it, in two pieces if it's asked to.
-fn take_turn(start: Board, job: Job<Int>, should_split: Bool) -> Turn {
-  var search = Search.resume(start, job), turn = Turn {}
-  search.run(steps_per_turn, (_, _) => turn.solutions += 1)
-  turn.steps = search.steps
-  if should_split and search.split() is some(given) { turn.jobs.push(given) }
-  if not search.is_finished() { turn.jobs.push(search.position) }
-  turn
-}
+// The solutions are only counted, so nothing is recorded of them, and their order doesn't matter.
+fn finish_on_all_cores(start: Board, job: Job<Int>) -> Total {
+  var pool = Pool<Int, ()>.new(job, :arrival), loans = List<Loan<Int>>(), solutions = 0
+  borrow(edit pool, edit loans)
+  while not pool.is_done() {
+    reports = cores.map(loans, loan => loan.take_turn(start, steps_per_turn, (_, _) => ()))
+    loans.clear()
 
-fn finish_on_all_cores(start: Board, job: Job<Int>) -> Turn {
-  var total = Turn { jobs: [job] }
-  while not total.jobs.is_empty() {
-    jobs = replace(edit total.jobs, [])
-    should_split = jobs.size < 8 * cores.count()
-    for turn in take cores.map(jobs, each => take_turn(start, each, should_split)) {
-      total.solutions += turn.solutions
-      total.steps += turn.steps
-      total.jobs.append(turn.jobs)
+    // A pool only splits a job when no other is waiting, so it's asked after each report.
+    for report in take reports {
+      pool.accept(report)
+      borrow(edit pool, edit loans)
     }
+
+    while pool.take_solution() is not none { solutions += 1 }
   }
 
-  total
+  Total { solutions, steps: pool.steps }
+}
+
+// There are several loans for each core, since some will end early.
+fn borrow(edit pool: Pool<Int, ()>, edit loans: List<Loan<Int>>) {
+  while loans.size < 8 * cores.count() and pool.lend() is :loan(loan) { loans.push(loan) }
 }
 
 fn draw(columns: [Int]) {
