@@ -76,6 +76,10 @@ pub fn Search.resume(take start: P, job: Job<P.Choice>) -> Search<P> fails Wrong
       and result.position.is_start_due == job.is_start_due
   }
 
+  claim if succeeds {
+    result.steps == 0 and result.position.is_start_due == job.is_start_due
+  }
+
   // Before it fails, it undoes all that it has applied.
   claim if fails { last Search.back_up_to(_, depth) returned _ and depth == 0 }
   claim before Search.try_to_enter(_, _) { Search.back_up_to never called }
@@ -156,6 +160,7 @@ pub fn Search.next(edit self, budget: Budget) -> Outcome {
   claim if result is :found { @steps > old @steps }
   claim if result is :paused { @steps == old @steps + budget and not @is_finished() }
   claim if result is :finished { @is_finished() and @path().is_empty() }
+  claim @position.is_start_due == (old @position.is_start_due and @steps == old @steps)
 
   @heed_edits()
   @advance(budget)
@@ -202,6 +207,8 @@ pub fn Search.split(edit self) -> Job<P.Choice>? {
 // `split` or `estimate` leaves the first choice on the path that's now rejected, and drops the work
 // under it. Call this too when a bound has changed outside the state.
 pub fn Search.edit_state(edit self, change: fn(edit P)) {
+  claim identical(@position, old @position) and @steps == old @steps
+
   change(edit @state)
   @is_path_in_doubt = true
 }

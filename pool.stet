@@ -51,7 +51,13 @@ pub type Pool<Choice: Owned, Solution: Owned> {
   claim every piece in @pieces { not piece.job.is_empty() }, "has a job with no work"
   claim every piece in @pieces { (piece.loan_number else 0) <= @loans_made },
     "has a loan that it hasn't made"
-  claim has_unique_numbers(@pieces), "has two loans with one number"
+
+  // allow(slow-guard): there's about one piece for each worker, however many solutions are held.
+  claim every i in 0..@pieces.size {
+    @pieces[i].loan_number is none
+      or every j in 0..i { @pieces[j].loan_number != @pieces[i].loan_number }
+  },
+    "has two loans with one number"
   claim every i in 1..@pieces.size { not @pieces[i].job.is_start_due }, "has work before its start"
   claim @order is :arrival
       or @ready.is_empty()
@@ -76,16 +82,6 @@ data Piece<Choice: Owned, Solution: Owned> {
   held: Deque<Solution>,
 }
 
-// A reader tests this, so it takes one pass.
-fn has_unique_numbers<Choice: Owned, Solution: Owned>(pieces: [Piece<Choice, Solution>]) -> Bool {
-  var seen = Set<Int>()
-  for piece in pieces {
-    if piece.loan_number is some(number) and not seen.add(number) { return false }
-  }
-
-  true
-}
-
 pub fn Pool.new(take job: Job<Choice>, order: SolutionOrder) -> Pool<Choice, Solution> {
   var pieces = List<Piece<Choice, Solution>>()
   if not job.is_empty() { pieces.push(Piece { job, held: Deque() }) }
@@ -97,7 +93,15 @@ pub fn Pool.is_done(self) -> Bool { @pieces.is_empty() }
 
 // Lends the earliest job that's waiting. If it's the only one, the pool first splits it if it can,
 // and keeps the later part for the next worker.
-pub fn Pool.lend<Choice: Owned + Copy, Solution: Owned>(edit self) -> Offer<Choice> {
+pub fn Pool.lend<Choice: Owned + Copy + Equal, Solution: Owned>(edit self) -> Offer<Choice> {
+  claim (result is :done) == (old self).is_done()
+  claim (result is :loan(_)) == any piece in old @pieces { piece.loan_number is none }
+  claim if result is :loan(loan) {
+    loan.number == old @loans_made + 1 and @loans_made == loan.number and @is_out(loan)
+  } else {
+    identical(self, old self)
+  }
+
   if @is_done() { return :done }
   at = @pieces.find_where(piece => piece.loan_number is none) else return :wait
   if @pieces.count(piece => piece.loan_number is none) == 1 { @split(at) }
@@ -121,6 +125,13 @@ pub fn Pool.accept<Choice: Owned + Equal, Solution: Owned>(
   edit self,
   take report: Report<Choice, Solution>,
 ) fails NotOnLoan {
+  claim succeeds == (old self).is_out(old report.loan)
+  claim if succeeds {
+    @steps == old @steps + old report.steps and not @has_loan(old report.loan.number)
+  } else {
+    identical(self, old self)
+  }
+
   Report { loan, solutions, steps, rest } = take report
   at = @find_loan(loan.number) else fail NotOnLoan { number: loan.number }
   if @pieces[at].job != loan.job { fail NotOnLoan { number: loan.number } }
@@ -144,11 +155,18 @@ pub fn Pool.accept<Choice: Owned + Equal, Solution: Owned>(
 // Adds `later` to the end of `earlier`. Only the shorter one's items are moved, so that a report
 // doesn't pay for all the solutions that the pool holds.
 fn join<Item: Owned>(edit earlier: Deque<Item>, take later: Deque<Item>) {
+  claim identical(earlier.items(), old earlier.items() + old later.items())
+  claim earlier.size == old earlier.size + old later.size
+
   if later.size <= earlier.size {
     for item in take later { earlier.push_back(item) }
   } else {
     var front = replace(edit earlier, later)
-    while front.pop_back() is some(item) { earlier.push_front(item) }
+    while front.pop_back() is some(item) {
+      invariant identical(front.items() + earlier.items(), old earlier.items() + old later.items())
+
+      earlier.push_front(item)
+    }
   }
 }
 
@@ -162,11 +180,16 @@ pub fn Pool.loans<Choice: Owned + Copy, Solution: Owned>(self) -> List<Loan<Choi
 
 // Ends a loan without a report. Its job waits again, and any report on it will be refused.
 pub fn Pool.recall(edit self, number: Int) fails NotOnLoan {
+  claim succeeds == (old self).has_loan(number)
+  claim if succeeds { not @has_loan(number) } else { identical(self, old self) }
+
   at = @find_loan(number) else fail NotOnLoan { number }
   @pieces[at].loan_number = none
 }
 
 pub fn Pool.recall_all(edit self) {
+  claim every piece in @pieces { piece.loan_number is none }
+
   for edit piece in @pieces { piece.loan_number = none }
 }
 
@@ -193,4 +216,13 @@ pub fn Pool.estimate<Choice: Owned + Copy + Key, Solution: Owned, P: Owned + Pro
   }
 
   total
+}
+
+pub spec fn Pool.has_loan(self, number: Int) -> Bool {
+  any piece in @pieces { piece.loan_number == number }
+}
+
+// Whether a loan with the same number and the same job is out.
+pub spec fn Pool.is_out<Choice: Owned + Equal, Solution: Owned>(self, loan: Loan<Choice>) -> Bool {
+  any piece in @pieces { piece.loan_number == loan.number and piece.job == loan.job }
 }

@@ -31,13 +31,10 @@ pub fn Loan.take_turn<Choice: Owned + Copy + Key, P: Owned + Problem of Choice, 
   budget: Budget,
   record: fn(P, [Choice]) -> Solution,
 ) -> Report<Choice, Solution> fails WrongState {
-  var search = Search.resume(start, @job), solutions = List<Solution>()
-  search.run(budget, (state, path) => solutions.push(record(state, path)))
-  search.end_turn(self, solutions)
+  @work(start, budget, record, false, _ => {})
 }
 
 // As `take_turn`, but after each solution is recorded, `change` is made as by `Search.edit_state`.
-// That replays the path, which is why `take_turn` isn't just this with an edit that does nothing.
 pub fn Loan.take_turn_with_edit<Choice: Owned + Copy + Key, P: Owned + Problem of Choice, Solution: Owned>(
   self,
   take start: P,
@@ -45,23 +42,34 @@ pub fn Loan.take_turn_with_edit<Choice: Owned + Copy + Key, P: Owned + Problem o
   record: fn(P, [Choice]) -> Solution,
   change: fn(edit P),
 ) -> Report<Choice, Solution> fails WrongState {
+  @work(start, budget, record, true, change)
+}
+
+// Even an edit that does nothing has the path applied again, so a turn with none skips it.
+internal fn Loan.work<Choice: Owned + Copy + Key, P: Owned + Problem of Choice, Solution: Owned>(
+  self,
+  take start: P,
+  budget: Budget,
+  record: fn(P, [Choice]) -> Solution,
+  has_edit: Bool,
+  change: fn(edit P),
+) -> Report<Choice, Solution> fails WrongState {
+  // It keeps to its budget, and leaves work undone only if it has used it all.
+  claim if succeeds { identical(result.loan, self) and result.steps <= budget }
+  claim if succeeds { result.rest.is_empty() or result.steps == budget }
+
   var search = Search.resume(start, @job), solutions = List<Solution>()
 
   // Even if a solution takes the last step, `next` is called again, to drop what the edit rejects.
   while search.next(budget - search.steps) is :found {
+    invariant solutions.size <= search.steps <= budget
+    invariant search.position.is_start_due == (@job.is_start_due and search.steps == 0)
+
     solutions.push(record(search.state, search.path()))
-    search.edit_state(change)
+    if has_edit { search.edit_state(change) }
   }
 
-  search.end_turn(self, solutions)
-}
-
-internal fn Search.end_turn<P: Problem + Owned, Solution: Owned>(
-  edit self,
-  take loan: Loan<P.Choice>,
-  take solutions: List<Solution>,
-) -> Report<P.Choice, Solution> {
-  report = Report { loan, solutions, steps: @steps, rest: @position }
-  @abandon()
+  report = Report { loan: self, solutions, steps: search.steps, rest: search.position }
+  search.abandon()
   report
 }
