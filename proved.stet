@@ -9,21 +9,27 @@
 // the loop is written out again here, and `same as` proves that it does just what the real call
 // does.
 
-part proofs/puzzle, proofs/lemmas
+part proofs/puzzle, proofs/lemmas, proofs/turns
 
 import random { Rng }
 import ./backtrack {
-  Branch, Budget, Estimate, Job, Outcome, ProbeCount, Problem, Route, Search, WrongState,
+  Branch, Budget, Estimate, Job, Loan, Outcome, ProbeCount, Problem, Report, Route, Search,
+  WrongState,
 }
 
 // A turn picks any job that's waiting, runs it for a while, and may split what's left.
 pub data Turn { pick: Size, budget: Budget, should_split: Bool }
 
-pub data Pool { jobs: List<Job<Int>>, visitor: Visitor }
+pub data Leftovers { jobs: List<Job<Int>>, visitor: Visitor }
 
 // However a search is paused, resumed and split, its pieces together yield each solution just as
 // often as the plain recursive search does. The claims on each call, below, add up to this.
-pub fn share_out(puzzle: Puzzle, turns: [Turn], unwelcome: Set<List<Int>>, target: [Int]) -> Pool {
+pub fn share_out(
+  puzzle: Puzzle,
+  turns: [Turn],
+  unwelcome: Set<List<Int>>,
+  target: [Int],
+) -> Leftovers {
   claim succeeds
     and result.visitor.paths.count_of(target) + result.jobs.sum(job => puzzle.owed(job, target))
       == puzzle.yields_from([], target)
@@ -45,7 +51,7 @@ pub fn share_out(puzzle: Puzzle, turns: [Turn], unwelcome: Set<List<Int>>, targe
     if not search.is_finished() { jobs.push(search.position) }
   }
 
-  Pool { jobs, visitor }
+  Leftovers { jobs, visitor }
 }
 
 pub fn begin(puzzle: Puzzle, target: [Int]) -> Search<Walk> {
@@ -69,6 +75,8 @@ pub fn step(edit search: Search<Walk>, puzzle: Puzzle, target: [Int]) -> Bool {
   // No step is idle. It looks at the start, or else tries the next branch in depth-first order.
   claim search.steps == old search.steps + 1 and not search.position.is_start_due
   claim identical(search.position.routes(), puzzle.routes_after_step(old search.position))
+  claim result == puzzle.is_yielded(next_route(old search.position))
+  claim if result { search.state.trail == next_route(old search.position) }
 
   spec before = search.position
   found = search.step()

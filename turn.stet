@@ -57,6 +57,7 @@ internal fn Loan.work<Choice: Owned + Copy + Key, P: Owned + Problem of Choice, 
   // It keeps to its budget, and leaves work undone only if it has used it all.
   claim if succeeds { identical(result.loan, self) and result.steps <= budget }
   claim if succeeds { result.rest.is_empty() or result.steps == budget }
+  claim if succeeds { Search.end_turn returned _ }
 
   var search = Search.resume(start, @job), solutions = List<Solution>()
 
@@ -69,7 +70,21 @@ internal fn Loan.work<Choice: Owned + Copy + Key, P: Owned + Problem of Choice, 
     if has_edit { search.edit_state(change) }
   }
 
-  report = Report { loan: self, solutions, steps: search.steps, rest: search.position }
-  search.abandon()
+  search.end_turn(self, solutions)
+}
+
+internal fn Search.end_turn<P: Problem + Owned, Solution: Owned>(
+  edit self,
+  take loan: Loan<P.Choice>,
+  take solutions: List<Solution>,
+) -> Report<P.Choice, Solution> {
+  proved require solutions.size <= @steps
+  proved require @position.is_start_due == (loan.job.is_start_due and @steps == 0)
+  claim identical(result.loan, old loan) and identical(result.solutions, old solutions)
+  claim result.steps == old @steps and identical(result.rest, old @position)
+  claim @path().is_empty()
+
+  report = Report { loan, solutions, steps: @steps, rest: @position }
+  @abandon()
   report
 }

@@ -97,3 +97,70 @@ proof fn untried_at_ignores_deeper(untried: [Branch<Int>], limit: Int, depth: In
   claim untried_at(untried.filter(branch => branch.depth <= limit), depth)
     == untried_at(untried, depth)
 }
+
+proof fn children_are_below(puzzle: Puzzle, path: [Int], height: Int) {
+  require puzzle.ends_by(height)
+  claim puzzle.steps_along(puzzle.children(path), height)
+    == puzzle.steps_below(path, height - path.size)
+
+  routes = puzzle.children(path).reversed()
+  prove routes.size == puzzle.listed(path).size
+  prove every i in 0..routes.size {
+    routes[i] == Route { choices: path + [puzzle.listed(path)[i]] }
+  }
+
+  if path.size >= height {
+    prove routes.is_empty()
+  } else {
+    flat_map_same(
+      routes,
+      route => puzzle.steps_into(route, height),
+      puzzle.listed(path),
+      choice => {
+        route = path + [choice]
+        [Route { choices: route }]
+          + if puzzle.rejected.has(route) {
+            []
+          } else {
+            puzzle.steps_below(route, height - path.size - 1)
+          }
+      },
+    )
+  }
+}
+
+proof fn steps_along_join(puzzle: Puzzle, later: [Route<Int>], earlier: [Route<Int>], height: Int) {
+  claim puzzle.steps_along(later + earlier, height)
+    == puzzle.steps_along(earlier, height) + puzzle.steps_along(later, height)
+
+  reversed_join(later, earlier)
+  flat_map_join(earlier.reversed(), later.reversed(), route => puzzle.steps_into(route, height))
+}
+
+proof fn empty_job_has_nothing(puzzle: Puzzle, job: Job<Int>, height: Int) {
+  require job.is_empty()
+  claim puzzle.steps_of(job, height).is_empty() and puzzle.solutions_of(job, height).is_empty()
+}
+
+proof fn first_step_comes_off(puzzle: Puzzle, before: Job<Int>, after: Job<Int>, height: Int) {
+  require puzzle.ends_by(height), not before.is_empty(), not after.is_start_due
+  require identical(after.routes(), puzzle.routes_after_step(before))
+  claim puzzle.steps_of(before, height)
+    == [Route { choices: next_route(before) }] + puzzle.steps_of(after, height)
+  claim puzzle.solutions_of(before, height)
+    == (if puzzle.is_yielded(next_route(before)) { [next_route(before)] } else { [] })
+      + puzzle.solutions_of(after, height)
+
+  tried = Route { choices: next_route(before) }
+  if not before.is_start_due {
+    rest = before.routes()[..before.untried.size - 1]
+    prove before.routes() == rest + [tried]
+    steps_along_join(puzzle, rest, [tried], height)
+    prove puzzle.steps_along([tried], height) == puzzle.steps_into(tried, height)
+    steps_along_join(puzzle, rest, puzzle.children(tried.choices), height)
+    children_are_below(puzzle, tried.choices, height)
+  }
+
+  prove puzzle.steps_of(before, height) == [tried] + puzzle.steps_of(after, height)
+  filter_join([tried], puzzle.steps_of(after, height), route => puzzle.is_yielded(route.choices))
+}

@@ -142,6 +142,17 @@ spec fn Puzzle.routes_after_step(self, job: Job<Int>) -> [Route<Int>] {
   routes[..routes.size - 1] + if @rejected.has(tried) { [] } else { @children(tried) }
 }
 
+// Where the job's next step leads. It's empty if that step is looking at the start.
+spec fn next_route(job: Job<Int>) -> [Int] {
+  routes = job.routes()
+  if job.is_start_due or routes.is_empty() { [] } else { routes[routes.size - 1].choices }
+}
+
+// Whether a step that leads along this route yields a solution. The start can't be rejected.
+spec fn Puzzle.is_yielded(self, route: [Int]) -> Bool {
+  @solutions.has(route) and (route.is_empty() or not @rejected.has(route))
+}
+
 // The branches that a step adds once it has entered `path`.
 spec fn Puzzle.branches(self, path: [Int]) -> [Branch<Int>] {
   require path.size <= 1 << 48
