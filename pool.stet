@@ -42,11 +42,11 @@ pub type Pool<Choice: Owned, Solution: Owned> {
   loans_made: Size,
 
   // The solutions that can be taken now.
-  ready: Deque<Solution>,
+  internal readonly ready: Deque<Solution>,
 
   // All the work that hasn't been reported, in the search's order. Finished work has no piece, so
   // there's at most one more of these than the most loans that have been out at once.
-  pieces: List<Piece<Choice, Solution>>,
+  internal readonly pieces: List<Piece<Choice, Solution>>,
 }
   claim every piece in @pieces { not piece.job.is_empty() }, "has a job with no work"
   claim every piece in @pieces { (piece.loan_number else 0) <= @loans_made },
@@ -72,7 +72,7 @@ pub Pool is Equal
 pub Pool<Choice: Json, Solution: Json + Copy> is Json
 pub Pool<Choice: Bytes<For>, Solution: Bytes<For> + Copy> is Bytes
 
-data Piece<Choice: Owned, Solution: Owned> {
+internal data Piece<Choice: Owned, Solution: Owned> {
   job: Job<Choice>,
 
   // It's none while the job is waiting.

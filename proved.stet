@@ -9,12 +9,12 @@
 // the loop is written out again here, and `same as` proves that it does just what the real call
 // does.
 
-part proofs/puzzle, proofs/lemmas, proofs/turns
+part proofs/puzzle, proofs/lemmas, proofs/turns, proofs/pools
 
 import random { Rng }
 import ./backtrack {
-  Branch, Budget, Estimate, Job, Loan, Outcome, ProbeCount, Problem, Report, Route, Search,
-  WrongState,
+  Branch, Budget, Estimate, Job, Loan, Offer, Outcome, Piece, Pool, ProbeCount, Problem, Report,
+  Route, Search, SolutionOrder, WrongState,
 }
 
 // A turn picks any job that's waiting, runs it for a while, and may split what's left.

@@ -164,3 +164,75 @@ proof fn first_step_comes_off(puzzle: Puzzle, before: Job<Int>, after: Job<Int>,
   prove puzzle.steps_of(before, height) == [tried] + puzzle.steps_of(after, height)
   filter_join([tried], puzzle.steps_of(after, height), route => puzzle.is_yielded(route.choices))
 }
+
+proof fn halves_add_up(
+  puzzle: Puzzle,
+  whole: Job<Int>,
+  kept: Job<Int>,
+  given: Job<Int>,
+  height: Int,
+) {
+  require puzzle.fits(whole), identical(given.routes() + kept.routes(), whole.routes())
+  require kept.is_start_due == whole.is_start_due, not given.is_start_due
+  require kept.path == whole.path, given.path.is_prefix_of(whole.path)
+  require given.untried + kept.untried == whole.untried
+  claim puzzle.fits(kept) and puzzle.fits(given)
+  claim puzzle.steps_of(whole, height)
+    == puzzle.steps_of(kept, height) + puzzle.steps_of(given, height)
+  claim puzzle.solutions_of(whole, height)
+    == puzzle.solutions_of(kept, height) + puzzle.solutions_of(given, height)
+
+  half_is_listed(puzzle, whole, given, 0)
+  half_is_listed(puzzle, whole, kept, given.untried.size)
+  steps_along_join(puzzle, given.routes(), kept.routes(), height)
+  prove puzzle.steps_of(whole, height)
+    == puzzle.steps_of(kept, height) + puzzle.steps_of(given, height)
+  filter_join(
+    puzzle.steps_of(kept, height),
+    puzzle.steps_of(given, height),
+    route => puzzle.is_yielded(route.choices),
+  )
+}
+
+proof fn same_work(
+  puzzle: Puzzle,
+  a: [Piece<Int, List<Int>>],
+  b: [Piece<Int, List<Int>>],
+  height: Int,
+) {
+  require a.size == b.size
+  require every i in 0..a.size {
+    identical(a[i].job, b[i].job) and a[i].held.items() == b[i].held.items()
+  }
+
+  claim puzzle.solutions_in(a, height) == puzzle.solutions_in(b, height)
+  claim puzzle.steps_in(a, height) == puzzle.steps_in(b, height)
+}
+
+proof fn cut_at(puzzle: Puzzle, pieces: [Piece<Int, List<Int>>], at: Int, height: Int) {
+  require 0 <= at <= pieces.size
+  claim puzzle.solutions_in(pieces, height)
+    == puzzle.solutions_in(pieces[..at], height) + puzzle.solutions_in(pieces[at..], height)
+
+  flat_map_join(
+    pieces[..at],
+    pieces[at..],
+    piece => puzzle.solutions_of(piece.job, height) + piece.held.items(),
+  )
+}
+
+proof fn around_one(puzzle: Puzzle, pieces: [Piece<Int, List<Int>>], at: Int, height: Int) {
+  require 0 <= at < pieces.size
+  claim puzzle.solutions_in(pieces, height)
+    == puzzle.solutions_in(pieces[..at], height)
+      + puzzle.solutions_of(pieces[at].job, height)
+      + pieces[at].held.items()
+      + puzzle.solutions_in(pieces[at + 1..], height)
+  claim puzzle.steps_in(pieces, height)
+    == puzzle.steps_in(pieces[..at], height)
+      + puzzle.steps_of(pieces[at].job, height).size
+      + puzzle.steps_in(pieces[at + 1..], height)
+
+  cut_at(puzzle, pieces, at + 1, height)
+  cut_at(puzzle, pieces[..at + 1], at, height)
+}
