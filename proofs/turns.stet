@@ -93,7 +93,30 @@ pub fn take_turn(
 }
 
 fn real_take_turn(loan: Loan<Int>, puzzle: Puzzle, budget: Budget) -> Report<Int, List<Int>> {
+  claim if succeeds {
+    result.steps <= budget and (result.rest.is_empty() or result.steps == budget)
+  }
+
   loan.take_turn(Walk { puzzle }, budget, (_, path) => copy path)
+}
+
+// Whatever bound its edit sets, a turn keeps to its budget, and leaves work only if it has used it.
+pub fn take_turn_with_edit(
+  loan: Loan<Int>,
+  puzzle: Puzzle,
+  bound: Puzzle,
+  budget: Budget,
+) -> Report<Int, List<Int>> {
+  claim if succeeds {
+    result.steps <= budget and (result.rest.is_empty() or result.steps == budget)
+  }
+
+  loan.take_turn_with_edit(
+    Walk { puzzle },
+    budget,
+    (_, path) => copy path,
+    walk => walk.puzzle = bound,
+  )
 }
 
 fn next_in_order(
