@@ -1,7 +1,8 @@
 # backtrack
 A depth-first search over any state that you can change and undo. It yields solutions under a step
 budget, holds its position as plain data, gives away untried branches as jobs, and estimates how much
-work is left. It doesn't recurse, start threads or touch the outside world.
+work is left. A pool shares a search among workers that may fail. The package doesn't recurse, start
+threads, read a clock or touch the outside world.
 
 Add it with `stet add PATH/TO/THIS/FOLDER you/backtrack`, and make your state a `Problem`:
 
@@ -65,8 +66,9 @@ about 5 solutions
 [4, 6]
 ```
 
-demo/main.stet counts N queens on all cores. Build it with `stet build demo/main.stet -o tmp/queens`,
-and run `tmp/queens 14`, which takes 378 million steps, and under 2 seconds on four cores.
+demo/main.stet counts N queens with a pool, on all cores. Build it with
+`stet build demo/main.stet -o tmp/queens`, and run `tmp/queens 14`, which takes 378 million steps, and
+under 2 seconds on four cores.
 
 | Call | What it does |
 |-|-|
@@ -86,8 +88,9 @@ and run `tmp/queens 14`, which takes 378 million steps, and under 2 seconds on f
 - **The search goes on below a solution.** List no choices there if you don't want that.
 - **Your functions should depend only on the start and the choices in force,** and `undo` has to
   reverse `apply`. If `undo` needs to know more than the choice, keep a stack in your state. The
-  order of the choices may vary, but then a resume, an estimate or an edit may change the order of the
-  solutions.
+  rules about order are for states that list their choices in a fixed order. Any other state is
+  welcome, and gets every solution once, but a resume, an estimate, an edit or a pool may change their
+  order.
 - **For branch and bound,** test the bound in `allows`, and tighten it with `edit_state`. Don't use it
   in `list_choices`, or `resume` may refuse a job that was made under a looser bound. While a bound
   only tightens, saving, resuming and estimating don't change the solutions, their order or the steps.
@@ -110,6 +113,81 @@ and run `tmp/queens 14`, which takes 378 million steps, and under 2 seconds on f
 - **An estimate undoes the search's path and applies it again,** as `stop` and `resume` would.
 - **`apply` and `undo` may change something outside your state,** since the package never copies it.
   If they don't, you can estimate a copy of the search, and leave the original untouched.
+
+## Sharing a search with a pool
+A pool lends jobs to workers and takes back their reports. However those are lost, late or repeated,
+you get each solution once. You supply the workers, and decide when to give up on one.
+
+```stet
+import json
+import you/backtrack { NotOnLoan, Pool, Search }
+
+// Its choices are Ints, and it records the weights in each solution. Scale is as above.
+type ScalePool = Pool<Int, List<Int>>
+
+fn main() {
+  start = Scale { weights: [1, 2, 3, 4, 5, 6] }
+  var pool = ScalePool.new(Search.new(start).position, :search)
+
+  // This worker is never heard from again.
+  _ = pool.lend()
+
+  loop {
+    match pool.lend() {
+      :loan(loan) => {
+        // A worker does this, on any core or machine.
+        report = loan.take_turn(start, 20, (scale, path) => path.map(at => scale.weights[at]))
+
+        // A report that's late or repeated is refused, and does no harm.
+        pool.accept(report) catch NotOnLoan(_) {}
+      }
+
+      // All the work is on loan. A real program would wait a while before it gave up on any.
+      :wait => pool.recall_all()
+      :done => break
+    }
+
+    // A pool can be saved and read back between any two calls.
+    pool = json.decode<ScalePool>(json.encode(pool))
+  }
+
+  while pool.take_solution() is some(weights) { Console.print("{weights}") }
+}
+```
+```text
+[1, 2, 3, 4]
+[1, 3, 6]
+[1, 4, 5]
+[2, 3, 5]
+[4, 6]
+```
+
+| Call | What it does |
+|-|-|
+| `Pool.new(job, order)` | Makes a pool. In `:search` order, a solution can be taken once all the work before it has been reported. In `:arrival` order, it can be taken at once. |
+| `lend()` | Returns `:loan(loan)` with the earliest waiting job, which it first splits if no other is waiting. Otherwise it returns `:wait` if loans are out, or `:done`. Loans are numbered from 1. |
+| `loan.take_turn(start, budget, record)` | Returns a `Report` of the `solutions`, the `steps` and the `rest` of the work. A solution is whatever `record(state, path)` returns. It undoes its choices before it ends, and fails with `WrongState` as `resume` does. |
+| `loan.take_turn_with_edit(start, budget, record, change)` | The same, with `edit_state(change)` after each solution is recorded. |
+| `accept(report)` | Ends the loan, adds to the pool's `steps`, and leaves the rest of the work waiting. It fails with `NotOnLoan`, and changes nothing, unless a loan with that number and that job is out. |
+| `loans()` | Lists the loans that are out, in the search's order. |
+| `recall(number)`, `recall_all()` | The job waits again, and its next loan has a new number. `recall` fails with `NotOnLoan` if that loan isn't out. |
+| `take_solution()` | Removes and returns the next solution, or none if there's none to take yet. |
+| `is_done()` | Whether all the work has been reported. There may still be solutions to take. |
+| `estimate(start, probes, edit rng)` | Guesses the `steps` and `solutions` in the work that's waiting or on loan, with that many probes for each job. It takes a `horizon:` too. |
+
+- **Workers are trusted not to forge reports.** The pool never sees a state, so it can't tell a report
+  that's made up, or is from another problem with the same loan, from a true one.
+- **Pools, loans and reports can be written as JSON or bytes** if your choices and solutions can. After
+  a restart, the save's loans are still out. Recall them unless their workers will still report. The
+  solutions that you took after the save will come again.
+- **For branch and bound,** give each turn's start the best bound so far. It drops work as in a resume,
+  and solutions that were already accepted stay. Take that bound from the accepted reports as you make
+  the loan, and go back to the saved one at a restart. A bound from a report that's lost can reject the
+  very solution that set it.
+- **To keep many workers busy, lend after each report,** since a job is only split when no other waits.
+  Each turn begins with a resume, so give it a budget that's well above its job's size.
+- **Holding solutions doesn't slow lending, reporting or taking.** Their time grows with the number of
+  loans. When a report closes the gap between two runs of solutions, just the shorter run is moved.
 
 ## What's proved
 These are proved in proved.stet, of the calls that you make, for any budget and any depth.
@@ -135,6 +213,17 @@ These are proved in proved.stet, of the calls that you make, for any budget and 
   same work left, and takes no step to get there. Just the work under the first rejected choice on
   the path is dropped. The rules above then hold of what's left, under the new bound.
 
+These are proved of a pool, in pool.stet, turn.stet, proofs/turns.stet and proofs/pools.stet.
+- **A pool gives each solution once, and totals the unsplit search's steps.** Take any mix of loans,
+  turns, recalls, reports that are lost, late or repeated, and returns to an earlier copy of the pool.
+  No solution is taken too often, and a pool that's done has all those that weren't taken.
+- **In search order, what you've taken is always the beginning** of a plain recursive search's solutions.
+- **A report is accepted just if a loan with its number and its job is out,** and a recall just if one
+  with its number is. Either ends that loan, and one that's refused changes nothing.
+- **`lend` gives a loan whenever a job is waiting,** under the next number. It says `:done` just if no
+  work is left.
+- **A turn keeps to its budget,** with or without an edit, and leaves work only if it has used it all.
+
 ### Where the proofs stop
 - They're about a problem that's given as tables of choices, rejections and solutions. That can stand
   for any finite search whose functions keep to the rules above and list choices in a fixed order.
@@ -143,14 +232,21 @@ These are proved in proved.stet, of the calls that you make, for any budget and 
   `edit_state` makes its change once, and leaves the position alone. The proofs take one edit at a
   time, of a bound that leaves the job's choices listed. What a whole run with many edits yields is
   only tested.
+- The first two on a pool are for a fixed bound, and turns that record the path and make no edit.
 - They're about calls that return. They don't show that a call ends, or that it doesn't panic.
-- proved.stet repeats the bodies of `next`, `run`, `split`, `resume`, `estimate` and some helpers, and
-  proves that each copy does just what the real one does. If you change one, change its copies too.
+- proved.stet and proofs/turns.stet repeat the bodies of `next`, `run`, `split`, `resume`, `estimate`, a
+  turn and some helpers, and prove that each copy does just what the real one does. If you change one,
+  change its copies too.
 
 ## What's checked at run time
 A job that's read from JSON or bytes is refused if it contradicts itself: if it has a branch beyond
 its path, branches out of order, or a path while its start is still due. The jobs that the package
 makes are proved not to. A negative budget, or fewer than one probe, is a panic.
+
+A pool is refused when read if it has two loans with one number, a loan that it hasn't made, an empty or
+contradictory job, anything before the start, more solutions than steps, or solutions held back in
+arrival order. Loans and reports are checked likewise, and those that the package makes are proved to
+pass. A save in which a job was repeated or left out isn't noticed, since only the state could tell.
 
 ## What's only tested
 - That whole runs end, yield solutions in a recursive search's order, and take the same steps however
@@ -164,6 +260,11 @@ makes are proved not to. A negative budget, or fewer than one probe, is a panic.
 - That the path is applied again just once after any number of edits, and not by `next`, `run` or
   `split` if there were none.
 - States that change something outside themselves, under any mix of calls and bounds.
-- The estimates' values, and that they're right on average.
+- The estimates' values, and that they're right on average, for a search and for a pool.
+- That a pool lends the earliest job, splits it just when no other waits, and gives each solution as
+  soon as it may. That's tested against a plain list, with restarts from JSON.
+- That a pool ends, and that pools, loans and reports read back as they were written.
+- That a turn undoes its choices, and pools with edits, tighter bounds or a varying order of choices.
 - test/large.stet runs a search that's a million choices deep, one that's a million wide, one with
-  an edit after each of a million solutions, and one call of 33 million steps.
+  an edit after each of a million solutions, and one call of 33 million steps. It also puts the deep
+  and wide ones through a pool, and runs a pool that holds a million solutions.
