@@ -63,6 +63,7 @@ internal fn Loan.work<Choice: Owned + Copy + Key, P: Owned + Problem of Choice, 
 
   // Even if a solution takes the last step, `next` is called again, to drop what the edit rejects.
   while search.next(budget - search.steps) is :found {
+    // These are the report's claims, which an importer proves again for its own types.
     invariant solutions.size <= search.steps <= budget
     invariant search.position.is_start_due == (@job.is_start_due and search.steps == 0)
 

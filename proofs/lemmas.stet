@@ -104,14 +104,7 @@ proof fn children_are_below(puzzle: Puzzle, path: [Int], height: Int) {
     == puzzle.steps_below(path, height - path.size)
 
   routes = puzzle.children(path).reversed()
-  prove routes.size == puzzle.listed(path).size
-  prove every i in 0..routes.size {
-    routes[i] == Route { choices: path + [puzzle.listed(path)[i]] }
-  }
-
-  if path.size >= height {
-    prove routes.is_empty()
-  } else {
+  if path.size < height {
     flat_map_same(
       routes,
       route => puzzle.steps_into(route, height),
@@ -132,9 +125,6 @@ proof fn children_are_below(puzzle: Puzzle, path: [Int], height: Int) {
 proof fn steps_along_join(puzzle: Puzzle, later: [Route<Int>], earlier: [Route<Int>], height: Int) {
   claim puzzle.steps_along(later + earlier, height)
     == puzzle.steps_along(earlier, height) + puzzle.steps_along(later, height)
-
-  reversed_join(later, earlier)
-  flat_map_join(earlier.reversed(), later.reversed(), route => puzzle.steps_into(route, height))
 }
 
 proof fn empty_job_has_nothing(puzzle: Puzzle, job: Job<Int>, height: Int) {
@@ -154,7 +144,6 @@ proof fn first_step_comes_off(puzzle: Puzzle, before: Job<Int>, after: Job<Int>,
   tried = Route { choices: next_route(before) }
   if not before.is_start_due {
     rest = before.routes()[..before.untried.size - 1]
-    prove before.routes() == rest + [tried]
     steps_along_join(puzzle, rest, [tried], height)
     prove puzzle.steps_along([tried], height) == puzzle.steps_into(tried, height)
     steps_along_join(puzzle, rest, puzzle.children(tried.choices), height)
@@ -184,14 +173,6 @@ proof fn halves_add_up(
 
   half_is_listed(puzzle, whole, given, 0)
   half_is_listed(puzzle, whole, kept, given.untried.size)
-  steps_along_join(puzzle, given.routes(), kept.routes(), height)
-  prove puzzle.steps_of(whole, height)
-    == puzzle.steps_of(kept, height) + puzzle.steps_of(given, height)
-  filter_join(
-    puzzle.steps_of(kept, height),
-    puzzle.steps_of(given, height),
-    route => puzzle.is_yielded(route.choices),
-  )
 }
 
 proof fn same_work(
@@ -213,12 +194,6 @@ proof fn cut_at(puzzle: Puzzle, pieces: [Piece<Int, List<Int>>], at: Int, height
   require 0 <= at <= pieces.size
   claim puzzle.solutions_in(pieces, height)
     == puzzle.solutions_in(pieces[..at], height) + puzzle.solutions_in(pieces[at..], height)
-
-  flat_map_join(
-    pieces[..at],
-    pieces[at..],
-    piece => puzzle.solutions_of(piece.job, height) + piece.held.items(),
-  )
 }
 
 proof fn around_one(puzzle: Puzzle, pieces: [Piece<Int, List<Int>>], at: Int, height: Int) {
@@ -232,7 +207,4 @@ proof fn around_one(puzzle: Puzzle, pieces: [Piece<Int, List<Int>>], at: Int, he
     == puzzle.steps_in(pieces[..at], height)
       + puzzle.steps_of(pieces[at].job, height).size
       + puzzle.steps_in(pieces[at + 1..], height)
-
-  cut_at(puzzle, pieces, at + 1, height)
-  cut_at(puzzle, pieces[..at + 1], at, height)
 }

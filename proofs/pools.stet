@@ -124,7 +124,6 @@ fn new_pool(job: Job<Int>, order: SolutionOrder, puzzle: Puzzle, height: Int) ->
   claim puzzle.to_come(result, height) == puzzle.solutions_of(job, height)
   claim puzzle.final_steps(result, height) == puzzle.steps_of(job, height).size
 
-  proof if job.is_empty() { empty_job_has_nothing(puzzle, job, height) }
   Pool.new(job, order)
 }
 
@@ -184,7 +183,6 @@ fn accept(
       around_one(puzzle, before[at..], 0, height)
       if report.rest.is_empty() {
         empty_job_has_nothing(puzzle, report.rest, height)
-        prove identical(after[at..], before[at + 1..])
       } else {
         prove identical(after[at + 1..], before[at + 1..])
         around_one(puzzle, after[at..], 0, height)

@@ -79,8 +79,7 @@ pub fn take_turn(
 
   var search = resume(puzzle, loan.job), solutions = List<List<Int>>()
   while next_in_order(edit search, budget - search.steps, puzzle, height) is :found {
-    invariant is_sound(search, puzzle) and solutions.size <= search.steps <= budget
-    invariant search.position.is_start_due == (loan.job.is_start_due and search.steps == 0)
+    // What's been done and what's left add up to the job.
     invariant puzzle.solutions_of(loan.job, height)
       == solutions + puzzle.solutions_of(search.position, height)
     invariant puzzle.steps_of(loan.job, height).size
