@@ -38,5 +38,3 @@ states still get every solution once.
 - An estimate is infinite if its probes add up to more than a float can hold.
 - `position` and `is_finished()` still count the work under a rejected choice until the search leaves
   it. So does `Job.split` on a copy of that position, whose pieces have to be resumed under the bound.
-- A pool is done once all its work has been reported, even if it still has solutions to take.
-- Solutions that a pool has accepted stay, even if a later turn's bound would reject them.

@@ -8,6 +8,8 @@
 // The package's loops are generic, so their invariants can't speak of a puzzle. Where one has to,
 // the loop is written out again here, and `same as` proves that it does just what the real call
 // does.
+//
+// The pool's rules are in proofs/turns.stet and proofs/pools.stet.
 
 part proofs/puzzle, proofs/lemmas, proofs/turns, proofs/pools
 

@@ -57,6 +57,8 @@ internal fn Loan.work<Choice: Owned + Copy + Key, P: Owned + Problem of Choice, 
   // It keeps to its budget, and leaves work undone only if it has used it all.
   claim if succeeds { identical(result.loan, self) and result.steps <= budget }
   claim if succeeds { result.rest.is_empty() or result.steps == budget }
+
+  // That call leaves no choice in force.
   claim if succeeds { Search.end_turn returned _ }
 
   var search = Search.resume(start, @job), solutions = List<Solution>()
