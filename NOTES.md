@@ -1,11 +1,13 @@
 # Notes
 
 ## Open questions
-None.
+- Once an edit has rejected a choice on the path, an estimate, a split or a resume moves the search
+  above that choice. Should a skip that follows still mean the old place, and drop nothing? The ticket
+  says "the end of the search's path", so it skips the new place, which `path()` shows.
 
 ## Rules that must always hold
 1. However I pause or split a search, its pieces together yield every solution of the unsplit search
-   exactly once.
+   exactly once, apart from those that I skip.
 2. My choices are undone in the reverse of the order they were applied, and I get my state back as I
    gave it.
 3. A branch that I reject is never entered, whether by a search, a resumed job or a probe.
@@ -25,12 +27,18 @@ None.
     or recall changes nothing, and nor does an estimate.
 12. A turn keeps to its budget, and undoes its choices before it ends.
 13. A saved pool that contradicts itself is refused.
+14. A skip loses only what's under the place that I skipped. Every other solution still comes once, in
+    the same order.
+15. A branch that a skip dropped is never entered, and never counts as a step.
+16. A skip takes no steps and doesn't move the search, even after an edit. Its time grows only with the
+    number of branches that it drops.
 
-What rules 6, 7 and 10 say of order is for states that list their choices in a fixed order. Other
-states still get every solution once.
+What rules 6, 7, 10 and 14 say of order is for states that list their choices in a fixed order. Other
+states still get every solution once. Rules 6 and 7 compare searches that skip the same places.
 
 ## Other rules
-- A choice that's listed twice is two branches, and its solutions are yielded twice.
+- A choice that's listed twice is two branches, and its solutions are yielded twice. A skip under one
+  leaves the other.
 - A job that's given away comes after all the work that's kept, so putting each job's solutions just
   after its giver's restores the order of the unsplit search.
 - If `run`'s `visit` fails, that solution counts as yielded, and the search stays on it.
@@ -38,3 +46,4 @@ states still get every solution once.
 - An estimate is infinite if its probes add up to more than a float can hold.
 - `position` and `is_finished()` still count the work under a rejected choice until the search leaves
   it. So does `Job.split` on a copy of that position, whose pieces have to be resumed under the bound.
+  A skip counts the branches that it drops there too.
