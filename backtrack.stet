@@ -202,6 +202,11 @@ pub fn Search.split(edit self) -> Job<P.Choice>? {
   @position.split()
 }
 
+// Drops the untried branches that lead on from the end of `path()`, with all that's under them, and
+// returns how many there were, allowed or not. It takes no steps, and the search stays where it is,
+// even after `edit_state`, so a solution can still be read.
+pub fn Search.skip(edit self) -> Size { @position.drop_branches_at_end() }
+
 // Changes a part of the state that `apply` and `undo` leave alone, such as the best score so far.
 // The search stays where it is, so a solution can still be read. The next call of `next`, `run`,
 // `split` or `estimate` leaves the first choice on the path that's now rejected, and drops the work

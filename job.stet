@@ -79,6 +79,13 @@ fn Job.add_branches(edit self, edit choices: List<Choice>) {
   while choices.pop() is some(choice) { @untried.push(Branch { depth, choice }) }
 }
 
+// The branches at the end of the path are on top of the stack, so this needn't search the rest.
+fn Job.drop_branches_at_end(edit self) -> Size {
+  size_before = @untried.size
+  while @untried.last()?.depth == @path.size { _ = @untried.pop() }
+  size_before - @untried.size
+}
+
 fn Job.untried_at(self, depth: Size) -> [Branch<Choice>] {
   claim identical(result, @untried.filter(branch => branch.depth == depth))
 

@@ -1,0 +1,191 @@
+// Skipping what's under the place where a search stands.
+import backtrack { Job, Problem, Search, unlimited }
+import json
+import random
+import ./words { PathPool, Word, branches, take_all, two_bits }
+
+// Each word on the way is a solution. It records what it undoes.
+data EveryWord { word: Word = two_bits, undone: List<Int> = [] }
+
+EveryWord is Problem {
+  fn list_choices(self, edit choices: List<Int>) { @word.list_choices(edit choices) }
+  fn allows(self, bit: Int) -> Bool { @word.allows(bit) }
+  fn apply(edit self, bit: Int) { @word.apply(bit) }
+
+  fn undo(edit self, bit: Int) {
+    @word.undo(bit)
+    @undone.push(bit)
+  }
+
+  fn is_solution(self) -> Bool { true }
+}
+
+fn every_word_up_to(path: [Int]) -> Search<EveryWord> {
+  var search = Search.new(EveryWord {})
+  while search.path() != path { expect search.next(unlimited) == :found }
+  search
+}
+
+fn rest<P: Owned + Problem of Int>(edit search: Search<P>) -> List<List<Int>> {
+  var paths = List<List<Int>>()
+  search.run(unlimited, (_, path) => paths.push(path))
+  paths
+}
+
+test "a skip drops a solution's extensions, and leaves the solution to be read" {
+  var search = every_word_up_to([0])
+  expect search.skip() == 2
+  expect search.path() == [0] and search.state.word.bits == [0] and search.steps == 2
+  expect search.state.undone.is_empty()
+  expect search.skip() == 0
+  expect rest(edit search) == [[1], [1, 0], [1, 1]] and search.steps == 5
+}
+
+test "a skip at a dead end drops nothing, and one of the last branches finishes the search" {
+  var search = every_word_up_to([0, 0])
+  expect search.skip() == 0
+  expect search.next(unlimited) == :found and search.path() == [0, 1]
+  expect search.next(unlimited) == :found and search.path() == [1]
+  undone = search.state.undone
+  expect search.skip() == 2 and search.is_finished() and search.steps == 5
+  expect search.state.undone == undone
+  expect search.next(unlimited) == :finished and search.state.undone == undone + [1]
+  expect search.skip() == 0 and search.steps == 5
+}
+
+test "after a skip before the first step, the start is still looked at" {
+  var search = Search.new(EveryWord {})
+  expect search.skip() == 2 and not search.is_finished()
+  expect rest(edit search) == [[]] and search.steps == 1
+}
+
+test "a skip after a pause drops what's under the place where it paused" {
+  var search = Search.new(Word { length: 3 })
+  expect search.next(3) == :paused and search.path() == [0, 0]
+  expect search.skip() == 2
+  expect rest(edit search) == [[0, 1, 0], [0, 1, 1], [1, 0, 0], [1, 0, 1], [1, 1, 0], [1, 1, 1]]
+  expect search.steps == 13
+}
+
+// Two places with three choices each. 1 is rejected in the second.
+data Pair { digits: List<Int> = [] }
+
+Pair is Problem {
+  fn list_choices(self, edit choices: List<Int>) {
+    if @digits.size < 2 { choices.extend([0, 1, 2]) }
+  }
+
+  fn allows(self, digit: Int) -> Bool { @digits.size != 1 or digit != 1 }
+  fn apply(edit self, digit: Int) { @digits.push(digit) }
+  fn undo(edit self, _digit: Int) { _ = @digits.pop() }
+  fn is_solution(self) -> Bool { @digits.size == 2 }
+}
+
+test "a skip doesn't count the choices that were already tried" {
+  var search = Search.new(Pair {})
+  expect search.next(3) == :found and search.path() == [0, 0]
+  expect search.next(1) == :paused and search.path() == [0] and search.steps == 4
+  expect search.skip() == 1
+  expect rest(edit search) == [[1, 0], [1, 2], [2, 0], [2, 2]] and search.steps == 12
+}
+
+test "a skip counts the choices that would be rejected" {
+  var search = Search.new(Pair {})
+  expect search.next(2) == :paused and search.path() == [0]
+  expect search.skip() == 3
+}
+
+const weights: List<Int> = [5, 4, 3, 2]
+
+// Picks weights in falling order. A total of 7 or more is a solution.
+data Scale { picked: List<Int> = [] }
+
+Scale is Problem {
+  fn list_choices(self, edit choices: List<Int>) {
+    choices.extend(weights.filter(weight => @picked.all(earlier => weight < earlier)))
+  }
+
+  fn apply(edit self, weight: Int) { @picked.push(weight) }
+  fn undo(edit self, _weight: Int) { _ = @picked.pop() }
+  fn is_solution(self) -> Bool { @picked.sum() >= 7 }
+}
+
+test "skipping after each solution gives just those that extend no other" {
+  var whole = Search.new(Scale {})
+  expect rest(edit whole).size == 9 and whole.steps == 16
+
+  var search = Search.new(Scale {}), found = List<List<Int>>(), dropped = List<Int>()
+  while search.next(unlimited) is :found {
+    dropped.push(search.skip())
+    found.push(search.path())
+  }
+
+  expect found == [[5, 4], [5, 3], [5, 2], [4, 3]] and search.steps == 11
+  expect dropped == [2, 1, 0, 1]
+}
+
+test "the dropped work isn't in a saved position, whether it's resumed or pooled" {
+  var search = every_word_up_to([0])
+  expect search.skip() == 2 and search.skip() == 0
+  job = json.decode<Job<Int>>(json.encode(search.position))
+
+  var resumed = Search.resume(EveryWord {}, job)
+  expect rest(edit resumed) == [[1], [1, 0], [1, 1]] and resumed.steps == 3
+
+  var pool = PathPool.new(job, :search)
+  while pool.lend() is :loan(loan) {
+    pool.accept(loan.take_turn(EveryWord {}, unlimited, (_, path) => copy path))
+  }
+
+  expect take_all(edit pool) == [[1], [1, 0], [1, 1]] and pool.steps == 3
+}
+
+test "an estimate doesn't count the dropped work" (seed: Int) {
+  var search = every_word_up_to([0]), rng = random.new(seed)
+  expect search.skip() == 2
+  estimate = search.estimate(4, edit rng)
+  expect estimate.steps == 3.0 and estimate.solutions == 3.0
+}
+
+test "a skip neither drops nor counts the branches that were given away" {
+  var search = every_word_up_to([1])
+  job = search.split() else panic("it didn't split")
+  expect search.skip() == 1 and search.is_finished()
+  expect branches(job) == [[1, 1]]
+}
+
+test "a skip stays under a choice that an edit has rejected, and the next call still leaves it" {
+  var search = Search.new(Word { length: 3 })
+  expect search.next(3) == :paused
+  search.edit_state(word => word.no_zero_at = 0)
+  expect search.skip() == 2 and search.path() == [0, 0] and search.state.bits == [0, 0]
+  expect rest(edit search) == [[1, 0, 0], [1, 0, 1], [1, 1, 0], [1, 1, 1]]
+}
+
+test "once the search has left a rejected choice, a skip is of its new place" {
+  var search = every_word_up_to([0, 0]), rng = random.new(1)
+  search.edit_state(state => state.word.no_zero_at = 1)
+  if each(false, true) { _ = search.estimate(1, edit rng) } else { _ = search.next(0) }
+  expect search.path() == [0] and search.skip() == 1
+  expect rest(edit search) == [[1], [1, 1]]
+}
+
+// Lists the choice 0 twice, in each of two places. Every state is a solution.
+data Stutter { depth: Int = 0 }
+
+Stutter is Problem {
+  fn list_choices(self, edit choices: List<Int>) {
+    if @depth < 2 { choices.extend([0, 0]) }
+  }
+
+  fn apply(edit self, _choice: Int) { @depth += 1 }
+  fn undo(edit self, _choice: Int) { @depth -= 1 }
+  fn is_solution(self) -> Bool { true }
+}
+
+test "a skip under a choice that's listed twice leaves its other branch" {
+  var search = Search.new(Stutter {})
+  search.run(2, (_, _) => {})
+  expect search.path() == [0] and search.skip() == 2
+  expect rest(edit search) == [[0], [0, 0], [0, 0]]
+}
