@@ -2,6 +2,7 @@
 import backtrack { Budget, Job, Problem, Search, unlimited }
 import random
 import ./maze { Answer, Maze, Shape, plain_search }
+import ./words { branches }
 
 // Like a database's savepoints: each choice gets a new mark, which is needed to undo it.
 port Thread {
@@ -9,12 +10,18 @@ port Thread {
   rewind(door: Int, mark: Int)
 }
 
-shared type FakeThread { doors: List<Int> = [], marks: List<Int> = [], issued: Int = 0 }
+shared type FakeThread {
+  doors: List<Int> = [],
+  marks: List<Int> = [],
+  issued: Int = 0,
+  entered: List<List<Int>> = [],
+}
 
 FakeThread is Thread {
   fn unwind(edit self, door: Int) -> Int {
     @issued += 1
     @doors.push(door)
+    @entered.push(@doors)
     @marks.push(@issued)
     @issued
   }
@@ -74,6 +81,28 @@ test "an estimate after a bound has rejected the path doesn't get a choice undon
   expect Thread.doors.is_empty()
 }
 
+test "a skip applies and undoes nothing, and nothing under its place is entered afterward" (
+  shape: Shape,
+  budget: u8,
+  seed: Int,
+) {
+  var search = Search.new(Explorer { maze: Maze { shape } }), rng = random.new(seed)
+  search.run(Int(budget) % 30, (_, _) => {})
+  if each(false, true) {
+    search.edit_state(_ => {})
+  }
+
+  skipped = copy search.path()
+  marks = Thread.marks
+  entered_before = Thread.entered.size
+  _ = search.skip()
+  expect Thread.marks == marks
+
+  _ = search.estimate(5, edit rng)
+  search.run(unlimited, (_, _) => {})
+  expect not Thread.entered[entered_before..].any(place => is_under(place, skipped))
+}
+
 test "an estimate leaves the same choices in force, even outside the state" (
   shape: Shape,
   seed: Int,
@@ -90,19 +119,23 @@ test "an estimate leaves the same choices in force, even outside the state" (
 }
 
 // `seal` rejects a choice on the search's own path, and `seal_next` the next one that it would try.
-type Action = run(u8) | estimate(u8, u8) | seal(u8) | seal_next | split | resume
+type Action = run(u8) | estimate(u8, u8) | seal(u8) | seal_next | split | resume | skip
 
 fn seal(edit search: Search<Explorer>, path: List<Int>) {
   search.edit_state(explorer => { _ = explorer.sealed.add(path) })
 }
 
-test "whatever is called, just the path is in force, and only rejected work is lost" (
+fn is_under(place: [Int], path: [Int]) -> Bool {
+  place.size > path.size and place[..path.size] == path
+}
+
+test "whatever is called, just the path is in force, and only rejected or skipped work is lost" (
   shape: Shape,
   actions: List<Action>,
   seed: Int,
 ) {
   var search = Search.new(Explorer { maze: Maze { shape } }), rng = random.new(seed)
-  var found = List<List<Int>>(), given = List<Job<Int>>()
+  var found = List<List<Int>>(), given = List<Job<Int>>(), skipped = List<List<Int>>()
   for action in actions {
     match action {
       :run(budget) => search.run(Int(budget) % 9, (_, path) => found.push(path))
@@ -118,6 +151,7 @@ test "whatever is called, just the path is in force, and only rejected work is l
         job = search.position
         search = Search.resume(search.stop(), job)
       }
+      :skip => if search.skip() > 0 { skipped.push(search.path()) }
     }
 
     expect Thread.doors == search.path() and Thread.marks == search.state.marks
@@ -135,6 +169,7 @@ test "whatever is called, just the path is in force, and only rejected work is l
   expect found == all.filter(path => found.has(path))
   for lost in all.filter(path => not found.has(path)) {
     expect end.sealed.any(path => not path.is_empty() and lost.first_items(path.size) == path)
+      or skipped.any(path => is_under(lost, path))
   }
 }
 
@@ -151,8 +186,18 @@ test "after a bound has rejected the path, estimates are right on average" {
 }
 
 // A slow model of a search under a bound, which uses nothing from the package. It lists every
-// place that a step could try, with the next one last, and strikes out what's under a sealed one.
-data Tour { shape: Shape, left: List<List<Int>>, sealed: Set<List<Int>> = Set(), done: Answer }
+// place that a step could try, with the next one last, and strikes out what's under a sealed or
+// skipped one.
+data Tour {
+  shape: Shape,
+  left: List<List<Int>>,
+  sealed: Set<List<Int>> = Set(),
+
+  // What seals have struck out since the last call that could move the search. A skip counts it.
+  just_struck: List<List<Int>> = [],
+
+  done: Answer,
+}
 
 fn places_from(shape: Shape, path: [Int]) -> List<List<Int>> {
   maze = Maze { shape, trail: path }
@@ -170,8 +215,21 @@ fn places_from(shape: Shape, path: [Int]) -> List<List<Int>> {
 }
 
 fn Tour.seal(edit self, path: List<Int>) {
-  @left.retain(place => place.size <= path.size or place[..path.size] != path)
+  @just_struck.extend(@left.filter(place => is_under(place, path)))
+  @left.retain(place => not is_under(place, path))
   _ = @sealed.add(path)
+}
+
+// Strikes out the branches that lead on from the path, apart from those that were given away, and
+// returns how many there were.
+fn Tour.skip(edit self, path: [Int], given: [List<Int>]) -> Int {
+  dropped = (@left + @just_struck).filter(place => {
+    place.size == path.size + 1 and is_under(place, path) and not given.has(place)
+  })
+
+  @left.retain(place => not dropped.any(branch => place == branch or is_under(place, branch)))
+  @just_struck.retain(place => not dropped.has(place))
+  dropped.size
 }
 
 fn Tour.run(edit self, budget: Int) {
@@ -227,8 +285,14 @@ test "whenever it's saved, split or estimated, it yields just what the bound sti
       :seal_next => unwanted = tour.left.last() else []
       :split => if worker.search.split() is some(job) { worker.given.push(job) }
       :resume => worker.take_up(worker.search.position)
+      :skip => {
+        path = copy worker.search.path()
+        expect worker.search.skip() == tour.skip(path, worker.given.flat_map(branches))
+        expect worker.search.path() == path and Thread.doors == path
+      }
     }
 
+    if action is :run(_) | :estimate(_, _) | :split | :resume { tour.just_struck.clear() }
     if not unwanted.is_empty() {
       seal(edit worker.search, unwanted)
       tour.seal(unwanted)
