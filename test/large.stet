@@ -102,6 +102,48 @@ fn check_deep_rejection(length: Int) {
   if search.steps != length + 1 + found + 1 { panic("it took {search.steps} steps") }
 }
 
+// The start lists `width` choices. Each of those is a solution, and has two choices under it.
+data Fan { width: Int, depth: Int = 0 }
+
+Fan is Problem {
+  fn list_choices(self, edit choices: List<Int>) {
+    if @depth == 0 {
+      for choice in 0..@width { choices.push(choice) }
+    } else if @depth == 1 {
+      choices.extend([0, 1])
+    }
+  }
+
+  fn apply(edit self, _choice: Int) { @depth += 1 }
+  fn undo(edit self, _choice: Int) { @depth -= 1 }
+  fn is_solution(self) -> Bool { @depth > 0 }
+}
+
+fn check_many_skips(width: Int) {
+  var search = Search.new(Fan { width }), found = 0
+  while search.next(unlimited) is :found {
+    found += 1
+    if search.skip() != 2 { panic("a skip didn't drop both branches") }
+  }
+
+  if found != width { panic("found {found} solutions between skips") }
+  if search.steps != width + 1 { panic("it took {search.steps} steps") }
+}
+
+// A skip that drops nothing mustn't pay for the path, or for the branches along it.
+fn check_deep_skips(length: Int) {
+  var search = Search.new(Comb { length, width: 2 })
+  _ = search.next(length)
+  dropped = List.filled_by(million, _ => Int(search.skip())).sum()
+  if dropped != 2 { panic("the skips dropped {dropped} branches") }
+}
+
+fn check_wide_skip(width: Int) {
+  var search = Search.new(Fan { width })
+  if search.skip() != width { panic("the skip didn't drop every branch") }
+  if search.next(1) is not :finished { panic("work was left after the skip") }
+}
+
 fn lend(edit pool: Pool<Int, Int>) -> Loan<Int> {
   :loan(loan) = pool.lend() else panic("there was nothing to lend")
   loan
@@ -153,6 +195,9 @@ fn main() {
   check(Comb { length: 1, width: million })
   check_many_edits(Comb { length: 1, width: million })
   check_deep_rejection(million)
+  check_many_skips(million)
+  check_deep_skips(million)
+  check_wide_skip(million)
   check_many_held(21, :search)
   check_many_held(21, :arrival)
   check_pool(Comb { length: million, width: 2 })
