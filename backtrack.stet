@@ -205,7 +205,19 @@ pub fn Search.split(edit self) -> Job<P.Choice>? {
 // Drops the untried branches that lead on from the end of `path()`, with all that's under them, and
 // returns how many there were, allowed or not. It takes no steps, and the search stays where it is,
 // even after `edit_state`, so a solution can still be read.
-pub fn Search.skip(edit self) -> Size { @position.drop_branches_at_end() }
+pub fn Search.skip(edit self) -> Size {
+  claim result == (old @position.untried).count(branch => branch.depth == @path().size)
+  claim identical(
+    @position.untried,
+    (old @position.untried).filter(branch => branch.depth != @path().size),
+  )
+
+  // Nothing else changes.
+  claim identical(@path(), (old self).path()) and identical(@state, old @state)
+  claim @position.is_start_due == old @position.is_start_due and @steps == old @steps
+
+  @position.drop_branches_at_end()
+}
 
 // Changes a part of the state that `apply` and `undo` leave alone, such as the best score so far.
 // The search stays where it is, so a solution can still be read. The next call of `next`, `run`,

@@ -81,6 +81,11 @@ fn Job.add_branches(edit self, edit choices: List<Choice>) {
 
 // The branches at the end of the path are on top of the stack, so this needn't search the rest.
 fn Job.drop_branches_at_end(edit self) -> Size {
+  claim result == old @untried.size - @untried.size
+  claim identical(@untried, (old @untried)[..@untried.size])
+  claim every branch in @untried { branch.depth < @path.size }
+  claim every branch in (old @untried)[@untried.size..] { branch.depth == @path.size }
+
   size_before = @untried.size
   while @untried.last()?.depth == @path.size { _ = @untried.pop() }
   size_before - @untried.size
