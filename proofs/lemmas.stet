@@ -233,6 +233,8 @@ proof fn skip_cuts_out(puzzle: Puzzle, before: Job<Int>, after: Job<Int>, height
   kept = puzzle.steps_along(after.routes(), height)
   prove identical(before.routes(), after.routes() + dropped)
   steps_along_join(puzzle, after.routes(), dropped, height)
+
+  // A skip cuts one run of steps out of the list.
   prove puzzle.steps_of(before, height) == start + lost + kept
   prove puzzle.steps_of(after, height) == start + kept
   steps_stay_under(puzzle, dropped, path, height)
@@ -262,18 +264,11 @@ spec fn Puzzle.solutions_among(self, steps: [Route<Int>]) -> [List<Int>] {
 
 proof fn solutions_join(puzzle: Puzzle, a: [Route<Int>], b: [Route<Int>]) {
   claim puzzle.solutions_among(a + b) == puzzle.solutions_among(a) + puzzle.solutions_among(b)
-
-  filter_join(a, b, route => puzzle.is_yielded(route.choices))
 }
 
 proof fn filter_ignores_middle<T: Exact>(a: [T], middle: [T], b: [T], keep: fn(T) -> Bool) {
   require every item in middle { not keep(item) }
   claim identical((a + middle + b).filter(keep), (a + b).filter(keep))
-
-  filter_join(a + middle, b, keep)
-  filter_join(a, middle, keep)
-  filter_join(a, b, keep)
-  filter_none(middle, keep)
 }
 
 // Whether the route's last choice differs from the path's at that depth.
@@ -288,8 +283,6 @@ proof fn branch_turns_off(puzzle: Puzzle, job: Job<Int>, at: Int) {
 
   branch = job.untried[at]
   prove puzzle.lists_at(job, branch.depth)
-  prove untried_at(job.untried, branch.depth).has(branch.choice)
-  prove job.choices_at(branch.depth).count_of(job.path[branch.depth]) <= 1
   prove branch.choice != job.path[branch.depth]
 }
 
