@@ -75,6 +75,7 @@ under 2 seconds on four cores.
 | `Search.new(start)` | Begins a search. The start itself may be a solution. |
 | `next(budget)` | Returns `:found`, `:paused` or `:finished`. After `:found`, read `state` and `path()`. |
 | `run(budget, visit)` | Calls `visit(state, path)` for each solution within the budget. Then ask `is_finished()`. |
+| `skip()` | Drops the untried branches that lead on from the end of `path()`, with all that's under them. It returns how many choices it dropped at that place, allowed or not, which may be 0. It takes no steps, and doesn't move the search. |
 | `position` | The work that's left, as a `Job`. It can be written as JSON or bytes if your choices can. |
 | `split()` | Gives away half of the branches nearest to the start, as a `Job`, or none if fewer than two branches are left. A `Job` has `split()` too. |
 | `Search.resume(start, job)` | Takes up a job. It fails with `WrongState` if the state doesn't list the job's choices. It then undoes what it applied, and doesn't give the start back. |
@@ -85,7 +86,11 @@ under 2 seconds on four cores.
 ## Using it well
 - **A step** is looking at the start, or trying one choice, whether or not it's allowed. Undoing is
   free, and so is getting back to a job's place, so the pieces' `steps` add up to the whole search's.
-- **The search goes on below a solution.** List no choices there if you don't want that.
+- **The search goes on below a solution.** If you don't want that, list no choices there, or skip them:
+  `while search.next(unlimited) is :found { _ = search.skip() }`.
+- **You can skip after a solution, after a pause, or before the first step,** when the start itself is
+  still looked at. The dropped work leaves `position` at once, and never counts as steps. A job that
+  was already given away or saved keeps its branches. A skip's time grows only with what it drops.
 - **Your functions should depend only on the start and the choices in force,** and `undo` has to
   reverse `apply`. If `undo` needs to know more than the choice, keep a stack in your state. The
   rules about order are for states that list their choices in a fixed order. Any other state is
@@ -100,6 +105,7 @@ under 2 seconds on four cores.
   path that's now rejected. To judge each choice in the state that it was made in, it undoes the path
   and applies it again. That takes no steps, and happens once, however many edits there were. If a
   `split` or an `estimate` comes first, it does this instead, so read the solution before you call one.
+  Skip before you call one or resume, too, or you'll skip the place above the rejected choice.
 - **A bound has two limits.** Dropped work doesn't come back if the bound is loosened. And a search
   can't notice a bound that changes outside its state, so tell it by calling `edit_state(_ => {})`.
 - **A job whose path is now rejected resumes without an error.** It stops above that choice, and drops
@@ -213,6 +219,14 @@ These are proved in proved.stet, of the calls that you make, for any budget and 
   same work left, and takes no step to get there. Just the work under the first rejected choice on
   the path is dropped. The rules above then hold of what's left, under the new bound.
 
+These are proved of a skip, in backtrack.stet and proofs/skips.stet.
+- **A skip drops and counts just the branches at the end of the path.** It leaves the state, the path
+  and the steps alone, and an earlier edit is still heeded. The rules above then hold of what's left.
+- **A skip loses only what's under its place.** Every other solution that was left is still left, as
+  often and in the same order.
+- **No step that's left after a skip leads under its place,** and every other step is kept. That's
+  unless a choice on the path is listed twice, since its other branch isn't dropped.
+
 These are proved of a pool, in pool.stet, turn.stet, proofs/turns.stet and proofs/pools.stet.
 - **A pool gives each solution once, and totals the unsplit search's steps.** Take any mix of loans,
   turns, recalls, reports that are lost, late or repeated, and returns to an earlier copy of the pool.
@@ -232,6 +246,7 @@ These are proved of a pool, in pool.stet, turn.stet, proofs/turns.stet and proof
   `edit_state` makes its change once, and leaves the position alone. The proofs take one edit at a
   time, of a bound that leaves the job's choices listed. What a whole run with many edits yields is
   only tested.
+- They take one skip at a time. What a whole run with many skips yields is only tested.
 - The first two on a pool are for a fixed bound, and turns that record the path and make no edit.
 - They're about calls that return. They don't show that a call ends, or that it doesn't panic.
 - proved.stet and proofs/turns.stet repeat the bodies of `next`, `run`, `split`, `resume`, `estimate`, a
@@ -255,8 +270,8 @@ pass. A save in which a job was repeated or left out isn't noticed, since only t
 - That a job reads back from JSON and bytes as it was written, and that one which contradicts itself
   doesn't.
 - Branch and bound, against a recursive version, and states that list their choices in a varying order.
-- That under any mix of edits, splits, resumes and estimates, the solutions, their order and the steps
-  are those of a slow model.
+- That under any mix of edits, skips, splits, resumes and estimates, the solutions, their order and
+  the steps are those of a slow model.
 - That the path is applied again just once after any number of edits, and not by `next`, `run` or
   `split` if there were none.
 - States that change something outside themselves, under any mix of calls and bounds.
@@ -267,4 +282,5 @@ pass. A save in which a job was repeated or left out isn't noticed, since only t
 - That a turn undoes its choices, and pools with edits, tighter bounds or a varying order of choices.
 - test/large.stet runs a search that's a million choices deep, one that's a million wide, one with
   an edit after each of a million solutions, and one call of 33 million steps. It also puts the deep
-  and wide ones through a pool, and runs a pool that holds a million solutions.
+  and wide ones through a pool, and runs a pool that holds a million solutions. It skips a million times
+  in a wide search and in a deep one, which is the only check of a skip's time.
