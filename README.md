@@ -113,7 +113,7 @@ under 2 seconds on four cores.
 - **Run each job once, from the same start.** A position that was saved before a split still has the
   work that was given away. A job holds nothing of the state, so `resume` can't notice a different
   start that lists the job's choices, even if it lists more. It accepts that start, needs no
-  fingerprint of it, and never tries the extra choices.
+  fingerprint of it, and tries the extra choices only inside the job's branches, not along its path.
 - **An estimate is right on average,** but is usually too low if most of the work is in a few rare
   branches. If a path may never end, pass `horizon:` to count only that many choices deep.
 - **An estimate undoes the search's path and applies it again,** as `stop` and `resume` would.
@@ -217,26 +217,27 @@ These are proved in proved.stet, of the calls that you make, for any budget and 
   never stop under one, and `split` gives away no job whose path has one.
 - **After an edit, carrying on, resuming and estimating agree.** Each comes to the same state with the
   same work left, and takes no step to get there. Just the work under the first rejected choice on
-  the path is dropped. The rules above then hold of what's left, under the new bound.
+  the path is dropped. The rules above then hold of what's left, under the new bound. A job doesn't
+  hold your edit, so the start that you resume from has to have it too.
 
 These are proved of a skip, in backtrack.stet and proofs/skips.stet.
 - **A skip drops and counts just the branches at the end of the path.** It leaves the state, the path
   and the steps alone, and an earlier edit is still heeded. The rules above then hold of what's left.
 - **A skip loses only what's under its place.** Every other solution that was left is still left, as
   often and in the same order.
-- **No step that's left after a skip leads under its place,** and every other step is kept. That's
-  unless a choice on the path is listed twice, since its other branch isn't dropped.
+- **After a skip, the search has no work left under that place,** and keeps all its other work. If a
+  choice on the path is listed twice, though, its second branch can still lead there.
 
 These are proved of a pool, in pool.stet, turn.stet, proofs/turns.stet and proofs/pools.stet.
-- **A pool gives each solution once, and totals the unsplit search's steps.** Take any mix of loans,
-  turns, recalls, reports that are lost, late or repeated, and returns to an earlier copy of the pool.
-  No solution is taken too often, and a pool that's done has all those that weren't taken.
-- **In search order, what you've taken is always the beginning** of a plain recursive search's solutions.
+- **Under a fixed bound, a pool gives each of its job's solutions once, and totals the job's steps.**
+  That holds however loans are recalled, and however reports are lost, late or repeated. It holds if
+  you go back to a save too, except that the solutions you took after that save come again.
+- **In search order, those solutions come in the order of a plain recursive search,** with no gaps.
 - **A report is accepted just if a loan with its number and its job is out,** and a recall just if one
   with its number is. Either ends that loan, and one that's refused changes nothing.
-- **`lend` gives a loan whenever a job is waiting,** under the next number. It says `:done` just if no
-  work is left.
-- **A turn keeps to its budget,** with or without an edit, and leaves work only if it has used it all.
+- **`lend` gives a loan whenever a job is waiting,** and never says `:done` while work is left.
+- **A turn keeps to its budget,** and leaves work only if it has used it all. For a turn with an edit,
+  that's proved just of the steps that it reports.
 
 ### Where the proofs stop
 - They're about a problem that's given as tables of choices, rejections and solutions. That can stand
@@ -247,7 +248,10 @@ These are proved of a pool, in pool.stet, turn.stet, proofs/turns.stet and proof
   time, of a bound that leaves the job's choices listed. What a whole run with many edits yields is
   only tested.
 - They take one skip at a time. What a whole run with many skips yields is only tested.
-- The first two on a pool are for a fixed bound, and turns that record the path and make no edit.
+- An edit or a skip applies to one search. It doesn't reach a job that was already saved or given away.
+- A pool's solutions, their order and its total are proved for turns that all have the same start,
+  record the path and make no edit. They aren't proved for branch and bound, where late reports from
+  before two restarts can lose the best solution (see REVIEWS.md).
 - They're about calls that return. They don't show that a call ends, or that it doesn't panic.
 - proved.stet and proofs/turns.stet repeat the bodies of `next`, `run`, `split`, `resume`, `estimate`, a
   turn and some helpers, and prove that each copy does just what the real one does. If you change one,
@@ -278,8 +282,11 @@ pass. A save in which a job was repeated or left out isn't noticed, since only t
 - The estimates' values, and that they're right on average, for a search and for a pool.
 - That a pool lends the earliest job, splits it just when no other waits, and gives each solution as
   soon as it may. That's tested against a plain list, with restarts from JSON.
-- That a pool ends, and that pools, loans and reports read back as they were written.
-- That a turn undoes its choices, and pools with edits, tighter bounds or a varying order of choices.
+- That a pool ends, that it says so as soon as all its work is reported, and that each loan has the
+  next number.
+- That pools, loans and reports read back as they were written.
+- That a turn undoes its choices, and that one with an edit reports all the steps that it took.
+- Pools with edits, tighter bounds or a varying order of choices.
 - test/large.stet runs a search that's a million choices deep, one that's a million wide, one with
   an edit after each of a million solutions, and one call of 33 million steps. It also puts the deep
   and wide ones through a pool, and runs a pool that holds a million solutions. It skips a million times
