@@ -1,5 +1,6 @@
 // Skipping what's under the place where a search stands.
 import backtrack { Job, Problem, Search, unlimited }
+import bytes
 import json
 import random
 import ./words { PathPool, Word, branches, take_all, two_bits }
@@ -68,14 +69,17 @@ test "a skip after a pause drops what's under the place where it paused" {
 }
 
 // Two places with three choices each. 1 is rejected in the second.
-data Pair { digits: List<Int> = [] }
+data Pair { digits: List<Int> = [], no_first_zero: Bool = false }
 
 Pair is Problem {
   fn list_choices(self, edit choices: List<Int>) {
     if @digits.size < 2 { choices.extend([0, 1, 2]) }
   }
 
-  fn allows(self, digit: Int) -> Bool { @digits.size != 1 or digit != 1 }
+  fn allows(self, digit: Int) -> Bool {
+    if @digits.is_empty() { digit != 0 or not @no_first_zero } else { digit != 1 }
+  }
+
   fn apply(edit self, digit: Int) { @digits.push(digit) }
   fn undo(edit self, _digit: Int) { _ = @digits.pop() }
   fn is_solution(self) -> Bool { @digits.size == 2 }
@@ -162,12 +166,108 @@ test "a skip stays under a choice that an edit has rejected, and the next call s
   expect rest(edit search) == [[1, 0, 0], [1, 0, 1], [1, 1, 0], [1, 1, 1]]
 }
 
-test "once the search has left a rejected choice, a skip is of its new place" {
-  var search = every_word_up_to([0, 0]), rng = random.new(1)
+test "once `next` has left a rejected choice, a skip is of its new place" {
+  var search = every_word_up_to([0, 0])
   search.edit_state(state => state.word.no_zero_at = 1)
-  if each(false, true) { _ = search.estimate(1, edit rng) } else { _ = search.next(0) }
+  _ = search.next(0)
   expect search.path() == [0] and search.skip() == 1
   expect rest(edit search) == [[1], [1, 1]]
+}
+
+// These don't ask for solutions, so they don't change the place that a skip means.
+type Interlude = estimate | split | resume | resume_from_bytes
+
+// Returns the steps that the search no longer counts, since a resumed one counts from 0.
+fn interrupt<P: Owned + Copy + Problem of Int>(
+  edit search: Search<P>,
+  interlude: Interlude,
+) -> Int {
+  var rng = random.new(1)
+  steps = search.steps
+  match interlude {
+    :estimate => _ = search.estimate(3, edit rng)
+    :split => expect search.split() is none
+    :resume => {
+      job = json.decode<Job<Int>>(json.encode(search.position))
+      search = Search.resume(search.stop(), job)
+    }
+    :resume_from_bytes => {
+      job = bytes.try_decode<Job<Int>>(bytes.encode(search.position)) else panic("it wasn't read")
+      search = Search.resume(search.stop(), job)
+    }
+  }
+
+  steps - search.steps
+}
+
+fn rejected_at_zero() -> Search<EveryWord> {
+  var search = every_word_up_to([0])
+  search.edit_state(state => state.word.no_zero_at = 0)
+  search
+}
+
+test "a skip drops nothing once an estimate, a split or a resume has left its place" {
+  var search = rejected_at_zero(), earlier_steps = 0
+  count = each(0..=3)
+  for _ in 0..count { earlier_steps += interrupt(edit search, each(Interlude.all)) }
+  expect search.skip() == (if count == 0 { 2 } else { 0 }) and search.skip() == 0
+  expect rest(edit search) == [[1], [1, 0], [1, 1]] and earlier_steps + search.steps == 5
+}
+
+test "asking for solutions with no budget moves the place that a skip means" {
+  var search = rejected_at_zero()
+  if each(false, true) { _ = interrupt(edit search, each(Interlude.all)) }
+  if each(false, true) {
+    expect search.next(0) == :paused
+  } else {
+    search.run(0, (_, _) => {})
+  }
+
+  if each(false, true) { _ = interrupt(edit search, each(Interlude.all)) }
+  expect search.path().is_empty() and search.skip() == 1
+  expect rest(edit search).is_empty()
+}
+
+test "an estimate or a resume that leaves nothing doesn't change what a skip drops" {
+  var search = every_word_up_to([0])
+  _ = interrupt(edit search, each(:estimate, :resume, :resume_from_bytes))
+  expect search.skip() == 2
+}
+
+test "a skip on a job that was given away drops its branches, wherever its giver stopped" {
+  var search = Search.new(Pair {})
+  expect search.next(2) == :paused and search.path() == [0]
+  search.edit_state(pair => pair.no_first_zero = true)
+  job = search.split() else panic("it didn't split")
+  var helper = Search.resume(Pair {}, job)
+  expect helper.skip() == 1 and helper.is_finished()
+  expect search.skip() == 0 and branches(search.position) == [[1]]
+}
+
+// Picks among 5, 4 and 2, in that order, to reach 7 with less than `best`.
+data Lightest { picked: List<Int> = [], best: Int = 99 }
+
+Lightest is Problem {
+  fn list_choices(self, edit choices: List<Int>) {
+    choices.extend([5, 4, 2].filter(weight => @picked.all(earlier => weight < earlier)))
+  }
+
+  fn allows(self, weight: Int) -> Bool { @picked.sum() + weight < @best }
+  fn apply(edit self, weight: Int) { @picked.push(weight) }
+  fn undo(edit self, _weight: Int) { _ = @picked.pop() }
+  fn is_solution(self) -> Bool { @picked.sum() >= 7 }
+}
+
+test "an estimate or a resume before each skip doesn't lose the best answer" {
+  var search = Search.new(Lightest {}), totals = List<Int>()
+  while search.next(unlimited) is :found {
+    totals.push(search.path().sum())
+    search.edit_state(scale => scale.best = scale.picked.sum())
+    if each(false, true) { _ = interrupt(edit search, each(:estimate, :resume)) }
+    _ = search.skip()
+  }
+
+  expect totals == [9, 7]
 }
 
 // Lists the choice 0 twice, in each of two places. Every state is a solution.
