@@ -136,9 +136,13 @@ test "whatever is called, just the path is in force, and only rejected or skippe
 ) {
   var search = Search.new(Explorer { maze: Maze { shape } }), rng = random.new(seed)
   var found = List<List<Int>>(), given = List<Job<Int>>(), skipped = List<List<Int>>()
+  var stopped_at = List<Int>()
   for action in actions {
     match action {
-      :run(budget) => search.run(Int(budget) % 9, (_, path) => found.push(path))
+      :run(budget) => {
+        search.run(Int(budget) % 9, (_, path) => found.push(path))
+        stopped_at = search.path()
+      }
       :estimate(probes, horizon) => {
         _ = search.estimate(1 + Int(probes) % 4, edit rng, horizon: Int(horizon) % 8)
       }
@@ -151,7 +155,7 @@ test "whatever is called, just the path is in force, and only rejected or skippe
         job = search.position
         search = Search.resume(search.stop(), job)
       }
-      :skip => if search.skip() > 0 { skipped.push(search.path()) }
+      :skip => if search.skip() > 0 { skipped.push(stopped_at) }
     }
 
     expect Thread.doors == search.path() and Thread.marks == search.state.marks
@@ -270,13 +274,14 @@ test "whenever it's saved, split or estimated, it yields just what the bound sti
 ) {
   var worker = Worker { search: Search.new(Explorer { maze: Maze { shape } }) }
   var tour = Tour { shape, left: places_from(shape, []).reversed(), done: Answer {} }
-  var rng = random.new(seed)
+  var rng = random.new(seed), stopped_at = List<Int>()
   for action in actions {
     var unwanted = List<Int>()
     match action {
       :run(budget) => {
         worker.run(Int(budget) % 9)
         tour.run(Int(budget) % 9)
+        stopped_at = worker.search.path()
       }
       :estimate(probes, horizon) => {
         _ = worker.search.estimate(1 + Int(probes) % 4, edit rng, horizon: Int(horizon) % 8)
@@ -287,7 +292,7 @@ test "whenever it's saved, split or estimated, it yields just what the bound sti
       :resume => worker.take_up(worker.search.position)
       :skip => {
         path = copy worker.search.path()
-        expect worker.search.skip() == tour.skip(path, worker.given.flat_map(branches))
+        expect worker.search.skip() == tour.skip(stopped_at, worker.given.flat_map(branches))
         expect worker.search.path() == path and Thread.doors == path
       }
     }

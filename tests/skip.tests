@@ -3,6 +3,7 @@ import backtrack { Job, Problem, Search, unlimited }
 import bytes
 import json
 import random
+import ./maze { Answer, Maze, Shape }
 import ./words { PathPool, Word, branches, take_all, two_bits }
 
 // Each word on the way is a solution. It records what it undoes.
@@ -268,6 +269,67 @@ test "an estimate or a resume before each skip doesn't lose the best answer" {
   }
 
   expect totals == [9, 7]
+}
+
+// Its bound is the paths that it has `sealed`.
+data SealedMaze { maze: Maze, sealed: Set<List<Int>> = Set() }
+
+SealedMaze is Problem {
+  fn list_choices(self, edit choices: List<Int>) { @maze.list_choices(edit choices) }
+
+  fn allows(self, door: Int) -> Bool {
+    @maze.allows(door) and not @sealed.has(@maze.trail + [door])
+  }
+
+  fn apply(edit self, door: Int) { @maze.apply(door) }
+  fn undo(edit self, door: Int) { @maze.undo(door) }
+  fn is_solution(self) -> Bool { @maze.is_solution() }
+}
+
+// `seal` rejects a choice on the way to the place where the search last stopped.
+type Request = run(u8) | seal(u8) | skip
+
+// Makes the requests, and then finishes. `between` is called before each, and returns any steps
+// that the search has stopped counting.
+fn answer_to<E>(
+  shape: Shape,
+  requests: [Request],
+  between: fn(edit Search<SealedMaze>) -> Int fails E,
+) -> Answer fails E {
+  var search = Search.new(SealedMaze { maze: Maze { shape } }), answer = Answer {}
+  var stopped_at = List<Int>()
+  for request in requests {
+    answer.steps += between(edit search)
+    match request {
+      :run(budget) => {
+        search.run(Int(budget) % 9, (_, path) => answer.solutions.push(path))
+        stopped_at = search.path()
+      }
+      :seal(depth) => search.edit_state(state => {
+        _ = state.sealed.add(stopped_at.first_items(1 + Int(depth) % 6))
+      })
+      :skip => _ = search.skip()
+    }
+  }
+
+  answer.solutions.extend(rest(edit search))
+  Answer { ..answer, steps: answer.steps + search.steps }
+}
+
+test "wherever it skips, estimates and resumes change neither its solutions nor its steps" (
+  shape: Shape,
+  requests: List<Request>,
+  seed: Int,
+) {
+  var rng = random.new(seed)
+  interludes: List<Interlude> = [:estimate, :resume, :resume_from_bytes]
+  interrupted = answer_to(shape, requests, (edit search) => {
+    var steps = 0
+    for _ in 0..rng.below(3) { steps += interrupt(edit search, interludes[rng.below(3)]) }
+    steps
+  })
+
+  expect interrupted == answer_to(shape, requests, _ => 0)
 }
 
 // Lists the choice 0 twice, in each of two places. Every state is a solution.
