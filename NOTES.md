@@ -1,10 +1,5 @@
 # Notes
 
-## Open questions
-- Once an edit has rejected a choice on the path, an estimate, a split or a resume moves the search
-  above that choice. Should a skip that follows still mean the old place, and drop nothing? The ticket
-  says "the end of the search's path", so it skips the new place, which `path()` shows.
-
 ## Rules that must always hold
 1. However I pause or split a search, its pieces together yield every solution of the unsplit search
    exactly once, apart from those that I skip.
@@ -14,7 +9,7 @@
 4. A call never takes more steps than my budget, and pauses only when it has used them all.
 5. A job that contradicts itself, or has a choice that my state doesn't list, is refused.
 6. Asking for an estimate changes neither the solutions that I get, nor their order, nor the total of
-   steps, and the estimates are right on average.
+   steps, wherever I skip, and the estimates are right on average.
 7. While my bound only tightens, saving and resuming at any point changes none of those either.
 8. Once `edit_state` has made me reject a choice, nothing under it is entered or yielded, and my
    choices are still undone in reverse order.
@@ -27,14 +22,15 @@
     or recall changes nothing, and nor does an estimate.
 12. A turn keeps to its budget, and undoes its choices before it ends.
 13. A saved pool that contradicts itself is refused.
-14. A skip loses only what's under the place that I skipped. Every other solution still comes once, in
-    the same order.
+14. A skip loses only what's under the place where the search last stopped when I asked it for
+    solutions, whatever I've estimated, split, saved or resumed since. Every other solution still comes
+    once, in the same order.
 15. A branch that a skip dropped is never entered, and never counts as a step.
 16. A skip takes no steps and doesn't move the search, even after an edit. Its time grows only with the
     number of branches that it drops.
 
 What rules 6, 7, 10 and 14 say of order is for states that list their choices in a fixed order. Other
-states still get every solution once. Rules 6 and 7 compare searches that skip the same places.
+states still get every solution once.
 
 ## Other rules
 - A choice that's listed twice is two branches, and its solutions are yielded twice. A skip under one

@@ -75,7 +75,7 @@ under 2 seconds on four cores.
 | `Search.new(start)` | Begins a search. The start itself may be a solution. |
 | `next(budget)` | Returns `:found`, `:paused` or `:finished`. After `:found`, read `state` and `path()`. |
 | `run(budget, visit)` | Calls `visit(state, path)` for each solution within the budget. Then ask `is_finished()`. |
-| `skip()` | Drops the untried branches that lead on from the end of `path()`, with all that's under them. It returns how many choices it dropped at that place, allowed or not, which may be 0. It takes no steps, and doesn't move the search. |
+| `skip()` | Drops the untried branches that lead on from the place where `next` or `run` last stopped, with all that's under them. It returns how many choices it dropped at that place, allowed or not, which may be 0. It takes no steps, and doesn't move the search. |
 | `position` | The work that's left, as a `Job`. It can be written as JSON or bytes if your choices can. |
 | `split()` | Gives away half of the branches nearest to the start, as a `Job`, or none if fewer than two branches are left. A `Job` has `split()` too. |
 | `Search.resume(start, job)` | Takes up a job. It fails with `WrongState` if the state doesn't list the job's choices. It then undoes what it applied, and doesn't give the start back. |
@@ -91,6 +91,10 @@ under 2 seconds on four cores.
 - **You can skip after a solution, after a pause, or before the first step,** when the start itself is
   still looked at. The dropped work leaves `position` at once, and never counts as steps. A job that
   was already given away or saved keeps its branches. A skip's time grows only with what it drops.
+- **A skip means the place where `next` or `run` last stopped,** even with a budget of 0. Estimating,
+  splitting, saving and resuming don't change that. If one of them has left that place as rejected, the
+  skip drops nothing and returns 0, and `position.has_left_stop` is true. In a job that a split gave
+  away, the place is the end of the job's path.
 - **Your functions should depend only on the start and the choices in force,** and `undo` has to
   reverse `apply`. If `undo` needs to know more than the choice, keep a stack in your state. The
   rules about order are for states that list their choices in a fixed order. Any other state is
@@ -98,14 +102,14 @@ under 2 seconds on four cores.
   order.
 - **For branch and bound,** test the bound in `allows`, and tighten it with `edit_state`. Don't use it
   in `list_choices`, or `resume` may refuse a job that was made under a looser bound. While a bound
-  only tightens, saving, resuming and estimating don't change the solutions, their order or the steps.
+  only tightens, saving, resuming and estimating don't change the solutions, their order or the steps,
+  wherever you skip.
 - **Rejecting a choice drops all the work under it, even if the search is already there.** `edit_state`
   leaves `path()`, `position` and the choices in force alone, so you can still read a solution. The
   first `next` or `run` after it, even with a budget of 0, begins by leaving the first choice on the
   path that's now rejected. To judge each choice in the state that it was made in, it undoes the path
   and applies it again. That takes no steps, and happens once, however many edits there were. If a
   `split` or an `estimate` comes first, it does this instead, so read the solution before you call one.
-  Skip before you call one or resume, too, or you'll skip the place above the rejected choice.
 - **A bound has two limits.** Dropped work doesn't come back if the bound is loosened. And a search
   can't notice a bound that changes outside its state, so tell it by calling `edit_state(_ => {})`.
 - **A job whose path is now rejected resumes without an error.** It stops above that choice, and drops
@@ -259,8 +263,8 @@ These are proved of a pool, in pool.stet, turn.stet, proofs/turns.stet and proof
 
 ## What's checked at run time
 A job that's read from JSON or bytes is refused if it contradicts itself: if it has a branch beyond
-its path, branches out of order, or a path while its start is still due. The jobs that the package
-makes are proved not to. A negative budget, or fewer than one probe, is a panic.
+its path, branches out of order, or a path or an earlier stop while its start is still due. The jobs
+that the package makes are proved not to. A negative budget, or fewer than one probe, is a panic.
 
 A pool is refused when read if it has two loans with one number, a loan that it hasn't made, an empty or
 contradictory job, anything before the start, more solutions than steps, or solutions held back in

@@ -118,8 +118,10 @@ internal fn Search.lists_choices_of(self, job: Job<P.Choice>) -> Bool {
 internal fn Search.adopt_branches(edit self, take job: Job<P.Choice>) {
   claim identical(@position.untried, job.untried.filter(branch => branch.depth <= @path().size))
   claim if @path().size == job.path.size { identical(@position.untried, job.untried) }
+  claim @position.has_left_stop == (job.has_left_stop or @path().size < job.path.size)
 
   reached = @path().size
+  @position.has_left_stop = job.has_left_stop or reached < job.path.size
   var kept = job.untried
   kept.truncate(kept.partition_point(branch => branch.depth <= reached))
   @position.untried = kept
@@ -160,11 +162,16 @@ pub fn Search.next(edit self, budget: Budget) -> Outcome {
   claim if result is :found { @steps > old @steps }
   claim if result is :paused { @steps == old @steps + budget and not @is_finished() }
   claim if result is :finished { @is_finished() and @path().is_empty() }
+  claim not @position.has_left_stop
   claim @position.is_start_due == (old @position.is_start_due and @steps == old @steps)
 
   @heed_edits()
+  @reset_stop()
   @advance(budget)
 }
+
+// Wherever a call that asks for solutions stops, even without a step, is what a skip then means.
+internal fn Search.reset_stop(edit self) { @position.has_left_stop = false }
 
 internal fn Search.advance(edit self, budget: Budget) -> Outcome {
   for taken in 0..budget {
@@ -188,9 +195,11 @@ pub fn Search.run<P: Problem + Owned, E>(
 ) fails E {
   claim old @steps <= @steps <= old @steps + budget
   claim if succeeds { @is_finished() or @steps == old @steps + budget }
+  claim not @position.has_left_stop
 
-  // `visit` can't edit the state, so this stays out of the loop, which it would slow down.
+  // `visit` can't edit the state, so these stay out of the loop, which they would slow down.
   @heed_edits()
+  @reset_stop()
   steps_before = @steps
   while @advance(budget - (@steps - steps_before)) is :found { visit(@state, @path()) }
 }
@@ -202,20 +211,27 @@ pub fn Search.split(edit self) -> Job<P.Choice>? {
   @position.split()
 }
 
-// Drops the untried branches that lead on from the end of `path()`, with all that's under them, and
-// returns how many there were, allowed or not. It takes no steps, and the search stays where it is,
-// even after `edit_state`, so a solution can still be read.
+// Drops the untried branches that lead on from the place where `next` or `run` last stopped, with
+// all that's under them, and returns how many there were, allowed or not. If an estimate, a split
+// or a resume has since left that place as rejected, there are none. It takes no steps, and the
+// search stays where it is, even after `edit_state`, so a solution can still be read.
 pub fn Search.skip(edit self) -> Size {
-  claim result == (old @position.untried).count(branch => branch.depth == @path().size)
-  claim identical(
-    @position.untried,
-    (old @position.untried).filter(branch => branch.depth != @path().size),
-  )
+  claim if old @position.has_left_stop {
+    result == 0 and identical(self, old self)
+  } else {
+    result == (old @position.untried).count(branch => branch.depth == @path().size)
+      and identical(
+        @position.untried,
+        (old @position.untried).filter(branch => branch.depth != @path().size),
+      )
+  }
 
   // Nothing else changes.
   claim identical(@path(), (old self).path()) and identical(@state, old @state)
   claim @position.is_start_due == old @position.is_start_due and @steps == old @steps
+  claim @position.has_left_stop == old @position.has_left_stop
 
+  if @position.has_left_stop { return 0 }
   @position.drop_branches_at_end()
 }
 

@@ -17,14 +17,19 @@ pub type Job<Choice: Owned> {
 
   // A stack. The last branch is the next to be tried, and the first is nearest to the start.
   pub readonly untried: List<Branch<Choice>>,
+
+  // Whether an estimate, a split or a resume has left the place where the search last stopped,
+  // because it's now rejected. A skip still means that place, so it has nothing to drop.
+  pub readonly has_left_stop: Bool = false,
 }
   claim every branch in @untried { branch.depth <= @path.size }, "has a branch beyond its path"
   claim every i in 1..@untried.size { @untried[i - 1].depth <= @untried[i].depth },
     "has branches out of order"
   claim not @is_start_due or @path.is_empty(), "has left a start that's still due"
+  claim not (@is_start_due and @has_left_stop), "has left a stop before its start"
 
 pub Job is Equal
-pub Job<Choice: Json> is Json
+pub Job<Choice: Json> is Json { omits_defaults = true }
 pub Job<Choice: Bytes<For>> is Bytes
 
 pub fn Job.is_empty(self) -> Bool { not @is_start_due and @untried.is_empty() }
@@ -44,6 +49,9 @@ pub fn Job.split<Choice: Owned + Copy>(edit self) -> Job<Choice>? {
   }
 
   claim identical(@path, old @path) and @is_start_due == old @is_start_due
+
+  // A skip means what it did in the giver, and the end of the path in what's given.
+  claim @has_left_stop == old @has_left_stop and not (result is some(job) and job.has_left_stop)
 
   if @untried.size < 2 { return none }
   depth = @untried[0].depth

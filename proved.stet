@@ -118,6 +118,7 @@ pub fn next(edit search: Search<Walk>, budget: Budget, puzzle: Puzzle, target: [
   claim if result is :paused { search.steps == old search.steps + budget }
 
   heed_edits(edit search, puzzle)
+  search.reset_stop()
   advance(edit search, budget, puzzle, target)
 }
 
@@ -178,6 +179,7 @@ pub fn run(
   claim if fails { visitor.paths.last() == search.state.trail }
 
   heed_edits(edit search, puzzle)
+  search.reset_stop()
   steps_before = search.steps
   while advance(edit search, budget - (search.steps - steps_before), puzzle, target) is :found {
     invariant puzzle.owed(search.position, target) + visitor.paths.count_of(target) == total
@@ -249,6 +251,7 @@ pub fn resume(puzzle: Puzzle, job: Job<Int>) -> Search<Walk> {
       and (reached == job.path.size or puzzle.rejected.has(job.path[..reached + 1]))
       and result.position.untried == job.untried.filter(branch => branch.depth <= reached)
       and result.position.is_start_due == job.is_start_due
+      and result.position.has_left_stop == (job.has_left_stop or reached < job.path.size)
   }
 
   var search = Search.without_branches(Walk { puzzle }, job.is_start_due)
@@ -315,6 +318,7 @@ pub fn next_under_bound(edit search: Search<Walk>, budget: Budget, puzzle: Puzzl
   claim if is_told(old search, puzzle) { puzzle.allows_all(search.path()) }
 
   heed_edits(edit search, puzzle)
+  search.reset_stop()
   advance_under_bound(edit search, budget, puzzle)
 }
 
@@ -359,6 +363,7 @@ pub fn run_under_bound(
   claim every path in visitor.paths { puzzle.allows_all(path) }
 
   heed_edits(edit search, puzzle)
+  search.reset_stop()
   steps_before = search.steps
   while advance_under_bound(edit search, budget - (search.steps - steps_before), puzzle) is :found {
     visitor.visit(search.state, search.path())

@@ -93,6 +93,7 @@ spec fn Puzzle.is_allowed_part(self, part: Job<Int>, whole: Job<Int>) -> Bool {
   @is_allowed_top(part.path, whole.path)
     and part.untried == whole.untried.filter(branch => branch.depth <= part.path.size)
     and part.is_start_due == whole.is_start_due
+    and part.has_left_stop == (whole.has_left_stop or part.path.size < whole.path.size)
 }
 
 // How often the plain recursive search of the state at `path` yields the target. It stops at the

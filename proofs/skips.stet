@@ -27,14 +27,17 @@ pub fn skip(edit search: Search<Walk>, puzzle: Puzzle, height: Int) -> Size {
   claim puzzle.solutions_of(search.position, height).filter(place => not is_under(place, path))
     == puzzle.solutions_of(old search.position, height).filter(place => not is_under(place, path))
 
-  // No step that's left leads under it, and every other step is kept.
-  claim if puzzle.lists_once(path) {
+  // If the search has left the place where it stopped, nothing at all is dropped.
+  claim if old search.position.has_left_stop { result == 0 and identical(search, old search) }
+
+  // Otherwise no step that's left leads under the place, and every other step is kept.
+  claim if not old search.position.has_left_stop and puzzle.lists_once(path) {
     puzzle.steps_of(search.position, height) == puzzle.steps_of(old search.position, height)
       .filter(route => not is_under(route.choices, path))
   }
 
   spec before = search.position
   dropped = search.skip()
-  proof skip_cuts_out(puzzle, before, search.position, height)
+  proof if not before.has_left_stop { skip_cuts_out(puzzle, before, search.position, height) }
   dropped
 }

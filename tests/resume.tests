@@ -72,12 +72,25 @@ test "the saved form stays the same" {
   expect json.encode(search.position) == saved
 }
 
-test "the saved bytes stay the same, and can be resumed" {
-  sample = codec.from_hex("83901abb38b1c9a4029f6025d5004163004162014163024163006241614162")
-    else panic("it isn't hex")
-  expect codec.hex(bytes.encode(json.decode<Job<Text>>(saved))) == codec.hex(sample)
+const saved_bytes = "84901abb384b54b1c9a4029f6025d500416300416201416302416300006241614162"
+const bytes_without_stop = "83901abb38b1c9a4029f6025d5004163004162014163024163006241614162"
+
+test "the saved bytes stay the same, and they and their earlier form can be resumed" {
+  expect codec.hex(bytes.encode(json.decode<Job<Text>>(saved))) == saved_bytes
+  sample = codec.from_hex(each(saved_bytes, bytes_without_stop)) else panic("it isn't hex")
   job = bytes.try_decode<Job<Text>>(sample) else panic("it wasn't read")
+  expect job == json.decode<Job<Text>>(saved)
   expect words(rack("abc"), job) == ["abc", "acb", "bac", "bca", "cab", "cba"]
+}
+
+test "a job says so if it has left the place where its search stopped" {
+  search = Search.resume(rack("abc", banned: "a"), json.decode<Job<Text>>(saved))
+  expect json.encode(search.position)
+    == `{"is_start_due":false,"path":[],"untried":`
+      + `[{"depth":0,"choice":"c"},{"depth":0,"choice":"b"}],"has_left_stop":true}`
+
+  // A search that hasn't begun has stopped nowhere else.
+  expect json.try_decode<Job<Text>>(json.encode(search.position).replace("false", "true")) is none
 }
 
 test "probes may change the order of a state's choices, and no solution is lost" (seed: Int) {

@@ -95,11 +95,11 @@ test "the saved forms stay the same, and a restarted pool accepts a report from 
   expect json.encode(pool) == saved_pool and json.encode(loan) == saved_loan
   expect json.encode(turn(loan)) == saved_report
   expect codec.hex(bytes.encode(pool))
-    == "85df30bb63019dfaa6d0afa203188b0fa008f2036142010083901abb38b1c9a1029f6025d5010100420000"
-      + "e06083901abb38b1c9a1029f6025d5010100420100c09aa8056142000003"
+    == "85df30bb63019dfaa6d0afa203188b0fa008f2036142010084901abb384b54b1c9a1029f6025d501010000"
+      + "420000e06084901abb384b54b1c9a1029f6025d501010000420100c09aa8056142000003"
   expect codec.hex(bytes.encode(turn(loan)))
-    == "8440525c8f019d2ad76142000182766b08f20383901abb38b1c9a1029f6025d501010042000001"
-      + "83901abb38b1c9600040"
+    == "8440525c8f019d2ad76142000182766b08f20384901abb384b54b1c9a1029f6025d5010100004200000184"
+      + "901abb384b54b1c960000040"
 
   expect json.decode<Loan<Int>>(saved_loan) == loan
   expect bytes.try_decode<Loan<Int>>(bytes.encode(loan)) == loan
@@ -108,6 +108,18 @@ test "the saved forms stay the same, and a restarted pool accepts a report from 
   restarted.accept(json.decode<PathReport>(saved_report))
   finish(edit restarted)
   expect take_all(edit restarted) == four_words and restarted.steps == 7
+}
+
+fn from_hex(text: Str) -> List<u8> { codec.from_hex(text) else panic("it isn't hex") }
+
+test "a pool, a loan and a report in their first byte form still open" {
+  pool = "85df30bb63019dfaa6d0afa203188b0fa008f2036142010083901abb38b1c9a1029f6025d5010100420000"
+    + "e06083901abb38b1c9a1029f6025d5010100420100c09aa8056142000003"
+  loan = "82766b08f20383901abb38b1c9a1029f6025d5010100420000"
+  report = "8440525c8f019d2ad761420001{loan}0183901abb38b1c9600040"
+  expect bytes.try_decode<PathPool>(from_hex(pool)) == busy_pool()
+  expect bytes.try_decode<Loan<Int>>(from_hex(loan)) == busy_pool().loans()[0]
+  expect bytes.try_decode<PathReport>(from_hex(report)) == turn(busy_pool().loans()[0])
 }
 
 // These have a pool's saved form, and none of its rules.
