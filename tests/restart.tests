@@ -1,0 +1,151 @@
+// A pool that's restarted from a save, while reports from the runs that were abandoned still
+// arrive.
+import backtrack { Budget, Loan, NotOnLoan, Problem, Search, unlimited }
+import bytes
+import json
+import ./words { PathPool, PathReport, four_words, lend, new_pool, take_all, turn }
+
+type Format = json | bytes
+
+fn restart(save: PathPool, _number: Int, format: Format) -> PathPool {
+  match format {
+    :json => json.decode<PathPool>(json.encode(save))
+    :bytes => bytes.try_decode<PathPool>(bytes.encode(save)) else panic("it wasn't read")
+  }
+}
+
+fn sent_loan(loan: Loan<Int>, format: Format) -> Loan<Int> {
+  match format {
+    :json => json.decode<Loan<Int>>(json.encode(loan))
+    :bytes => bytes.try_decode<Loan<Int>>(bytes.encode(loan)) else panic("it wasn't read")
+  }
+}
+
+fn sent_report(report: PathReport, format: Format) -> PathReport {
+  match format {
+    :json => json.decode<PathReport>(json.encode(report))
+    :bytes => bytes.try_decode<PathReport>(bytes.encode(report)) else panic("it wasn't read")
+  }
+}
+
+fn expect_refused(edit pool: PathPool, report: PathReport) {
+  before = copy pool
+  expect pool.accept(report) fails NotOnLoan { number } and number == report.loan.number
+  expect pool == before
+}
+
+// Pays an amount in fewer than `best` coins.
+data Purse { coins: List<Int>, owed: Int, paid: Int = 0, best: Int = 99 }
+
+Purse is Problem {
+  fn list_choices(self, edit choices: List<Int>) {
+    choices.extend(@coins.filter(coin => coin <= @owed))
+  }
+
+  fn allows(self, _coin: Int) -> Bool { @paid + 1 < @best }
+  fn apply(edit self, coin: Int) { (@owed, @paid) = (@owed - coin, @paid + 1) }
+  fn undo(edit self, coin: Int) { (@owed, @paid) = (@owed + coin, @paid - 1) }
+  fn is_solution(self) -> Bool { @owed == 0 }
+}
+
+// Branch and bound as README.md has it. The start holds the bound from the accepted reports, and is
+// saved with the pool. Everything that's saved or sent goes through `format`.
+data Till { pool: PathPool, start: Purse, format: Format }
+
+fn Till.new(take start: Purse, format: Format) -> Till {
+  Till { pool: PathPool.new(Search.new(start).position, :search), start, format }
+}
+
+// Makes a loan, and returns the report that its worker will send.
+fn Till.lend(edit self, budget: Budget = unlimited) -> PathReport {
+  report = sent_loan(lend(edit @pool), @format)
+    .take_turn_with_edit(@start, budget, (_, path) => copy path, purse => purse.best = purse.paid)
+  sent_report(report, @format)
+}
+
+fn Till.accept(edit self, report: PathReport) {
+  @pool.accept(report)
+  for payment in report.solutions { @start.best = min(@start.best, payment.size) }
+}
+
+fn Till.restarted(self, number: Int) -> Till {
+  Till { ..self, pool: restart(@pool, number, @format) }
+}
+
+test "slow reports from before two restarts are refused, and the best solutions come" {
+  var till = Till(Purse { coins: [2, 1], owed: 3 }, each(Format.all))
+  _ = till.lend()
+  second = till.lend()
+  save = copy till
+  till.accept(second)
+  till.pool.recall(1)
+  slow_third = till.lend()
+  expect second.solutions == [[1, 2]] and slow_third.loan.number == 3
+
+  till = save.restarted(1)
+  till.pool.recall_all()
+  found = till.lend()
+  till.accept(found)
+  slow_fourth = till.lend()
+  expect found.loan.number == 3 and found.solutions == [[2, 1]] and slow_fourth.loan.number == 4
+
+  till = save.restarted(2)
+  till.pool.recall_all()
+  reports = [till.lend(), till.lend()]
+  for at, slow in [slow_third, slow_fourth] {
+    expect slow.loan.number == reports[at].loan.number and slow.loan.job == reports[at].loan.job
+    expect_refused(edit till.pool, slow)
+  }
+
+  for report in reports { till.accept(report) }
+  expect take_all(edit till.pool) == [[2, 1], [1, 2]]
+  expect till.pool.is_done() and till.pool.steps == 6
+}
+
+test "slow reports on a choice that's listed twice are refused after one restart" {
+  var till = Till(Purse { coins: [2, 2], owed: 2 }, each(Format.all))
+  save = copy till
+  found = till.lend()
+  till.accept(found)
+  slow_second = till.lend()
+  till.pool.recall(2)
+  slow_third = till.lend()
+  expect found.solutions == [[2]]
+
+  till = save.restarted(each(1, 0, -1))
+  short = till.lend(1)
+  till.accept(short)
+  reports = [till.lend(), till.lend()]
+  expect short.loan.number == 1 and short.solutions.is_empty()
+  for at, slow in [slow_second, slow_third] {
+    expect slow.loan.number == reports[at].loan.number and slow.loan.job == reports[at].loan.job
+    expect_refused(edit till.pool, slow)
+  }
+
+  for report in reports { till.accept(report) }
+  expect take_all(edit till.pool) == [[2], [2]] and till.pool.is_done() and till.pool.steps == 3
+}
+
+test "a restarted pool accepts reports on the loans in its save, and on no later ones" {
+  format = each(Format.all)
+  var pool = new_pool()
+  _ = lend(edit pool)
+  second = turn(lend(edit pool))
+  first_save = copy pool
+
+  pool = restart(first_save, 7, format)
+  pool.accept(second)
+  pool.recall(1)
+  third = sent_report(turn(sent_loan(lend(edit pool), format)), format)
+  expect third.loan.number == 3
+
+  var from_second = restart(pool, 8, format)
+  from_second.accept(third)
+  expect take_all(edit from_second) == four_words and from_second.steps == 7
+
+  var from_first = restart(first_save, 8, format)
+  from_first.recall(1)
+  again = lend(edit from_first)
+  expect again.number == 3 and again.job == third.loan.job
+  expect_refused(edit from_first, third)
+}
