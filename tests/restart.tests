@@ -3,6 +3,7 @@
 import backtrack { Budget, Loan, NotOnLoan, Problem, Search, unlimited }
 import bytes
 import json
+import random
 import ./words { PathPool, PathReport, four_words, lend, new_pool, take_all, turn }
 
 type Format = json | bytes
@@ -57,10 +58,15 @@ fn Till.new(take start: Purse, format: Format) -> Till {
 }
 
 // Makes a loan, and returns the report that its worker will send.
-fn Till.lend(edit self, budget: Budget = unlimited) -> PathReport {
-  report = sent_loan(lend(edit @pool), @format)
+fn Till.try_to_lend(edit self, budget: Budget) -> PathReport? {
+  :loan(loan) = @pool.lend() else return none
+  report = sent_loan(loan, @format)
     .take_turn_with_edit(@start, budget, (_, path) => copy path, purse => purse.best = purse.paid)
   sent_report(report, @format)
+}
+
+fn Till.lend(edit self, budget: Budget = unlimited) -> PathReport {
+  @try_to_lend(budget) else panic("there was nothing to lend")
 }
 
 fn Till.accept(edit self, report: PathReport) {
@@ -148,4 +154,98 @@ test "a restarted pool accepts reports on the loans in its save, and on no later
   again = lend(edit from_first)
   expect again.number == 3 and again.job == third.loan.job
   expect_refused(edit from_first, third)
+}
+
+// A loan is known here by its report's place in the list of all that were ever made, which no
+// restart forgets. `out` has those places for the loans that are out.
+data Run { till: Till, out: List<Int> = [], taken: List<List<Int>> = [] }
+
+fn Run.lend(edit self, budget: Budget, edit reports: List<PathReport>) -> Bool {
+  report = @till.try_to_lend(budget) else return false
+  @out.push(reports.size)
+  reports.push(report)
+  true
+}
+
+// Returns whether the report was accepted just if its own loan was out.
+fn Run.deliver(edit self, reports: [PathReport], at: Int) -> Bool {
+  was_out = @out.has(at)
+  @till.accept(reports[at]) catch NotOnLoan(_) { return not was_out }
+  @out.retain(out => reports[out].loan.number != reports[at].loan.number)
+  was_out
+}
+
+fn Run.recall_all(edit self) {
+  @till.pool.recall_all()
+  @out.clear()
+}
+
+data Ending { payments: List<List<Int>>, was_each_report_judged_right: Bool }
+
+// Loses, delays and repeats reports at random, and restarts from any save. After the last restart,
+// every report arrives again and again, and those with no solution, which can do harm, come first.
+fn run_with_restarts(start: Purse, edit rng: random.Rng) -> Ending {
+  var run = Run { till: Till(start, Format.all[rng.below(2)]) }
+  var saves: List<Run> = [run], reports = List<PathReport>(), is_right = true
+
+  // Restart numbers come in any order, and 0 is one of them.
+  for number in rng.sample([-2, -1, 0, 1, 2, 3], 1 + rng.below(6)) {
+    for _ in 0..rng.below(16) {
+      match rng.below(12) {
+        0..=4 => _ = run.lend([1, 2, unlimited, unlimited][rng.below(4)], edit reports)
+        5..=6 => if rng.choice(run.out) is some(at) { is_right &= run.deliver(reports, at) }
+        7 => if not reports.is_empty() { is_right &= run.deliver(reports, rng.below(reports.size)) }
+        8 => if not run.out.is_empty() {
+          run.till.pool.recall(reports[run.out.remove(rng.below(run.out.size))].loan.number)
+        }
+        9 => run.recall_all()
+        10 => if run.till.pool.take_solution() is some(payment) { run.taken.push(payment) }
+        else => saves.push(run)
+      }
+    }
+
+    run = copy saves[rng.below(saves.size)]
+    run.till = run.till.restarted(number)
+    if rng.chance(0.5) { run.recall_all() }
+  }
+
+  while not run.till.pool.is_done() {
+    while run.lend(unlimited, edit reports) {}
+    arrivals = List.filled_by(reports.size, at => at).sorted_by(at => reports[at].solutions.size)
+    for at in arrivals { is_right &= run.deliver(reports, at) }
+  }
+
+  Ending {
+    payments: run.taken + take_all(edit run.till.pool),
+    was_each_report_judged_right: is_right,
+  }
+}
+
+// Coins may repeat, and small ones make payments tie.
+fn random_purse(edit rng: random.Rng) -> Purse {
+  Purse { coins: List.filled_by(2 + rng.below(2), _ => 1 + rng.below(3)), owed: 2 + rng.below(4) }
+}
+
+fn fewest_coins(coins: [Int], owed: Int) -> Int? {
+  if owed == 0 { return 0 }
+  coins
+    .filter(coin => coin <= owed)
+    .filter_map(coin => 1 + try fewest_coins(coins, owed - coin))
+    .min()
+}
+
+test "whatever becomes of its reports, a pool with numbered restarts gives a best solution" (
+  seed: Int,
+) {
+  var rng = random.new(seed)
+  for _ in 0..50 {
+    start = random_purse(edit rng)
+    payments = run_with_restarts(start, edit rng).payments
+    expect payments.map(payment => Int(payment.size)).min() == fewest_coins(start.coins, start.owed)
+  }
+}
+
+test "a report is accepted just if the very loan that it answers is out" (seed: Int) {
+  var rng = random.new(seed)
+  expect run_with_restarts(random_purse(edit rng), edit rng).was_each_report_judged_right
 }
