@@ -18,8 +18,9 @@
    save, that's so of what I hadn't taken by that save.
 10. In search order, what I've taken from a pool is always the beginning of the unsplit search's
     solutions.
-11. A pool accepts a report only if a loan with its number and its job is still out. A refused report
-    or recall changes nothing, and nor does an estimate.
+11. A pool accepts a report only if a loan with its number and its job is still out. After a restart
+    with a new number, that has to be the very loan that the report answers: one that was out in the
+    save, or has been made since. A refused report or recall changes nothing, and nor does an estimate.
 12. A turn keeps to its budget, and undoes its choices before it ends.
 13. A saved pool that contradicts itself is refused.
 14. A skip loses only what's under the place where the search last stopped when I asked it for
@@ -28,6 +29,8 @@
 15. A branch that a skip dropped is never entered, and never counts as a step.
 16. A skip takes no steps and doesn't move the search, even after an edit. Its time grows only with the
     number of branches that it drops.
+17. If I take my bounds as README.md says and give each restart a new number, a pool run to its end
+    gives me a best solution, however reports are lost, late or repeated.
 
 What rules 6, 7, 10 and 14 say of order is for states that list their choices in a fixed order. Other
 states still get every solution once.
@@ -39,6 +42,8 @@ states still get every solution once.
   after its giver's restores the order of the unsplit search.
 - If `run`'s `visit` fails, that solution counts as yielded, and the search stays on it.
 - A resumed search counts its `steps` from 0, and has all of the job's path in force.
+- A restart with no number goes on under the save's number, so it still refuses reports on loans that
+  were made under another.
 - An estimate is infinite if its probes add up to more than a float can hold.
 - `position` and `is_finished()` still count the work under a rejected choice until the search leaves
   it. So does `Job.split` on a copy of that position, whose pieces have to be resumed under the bound.

@@ -178,7 +178,8 @@ fn main() {
 | `lend()` | Returns `:loan(loan)` with the earliest waiting job, which it first splits if no other is waiting. Otherwise it returns `:wait` if loans are out, or `:done`. Loans are numbered from 1. |
 | `loan.take_turn(start, budget, record)` | Returns a `Report` of the `solutions`, the `steps` and the `rest` of the work. A solution is whatever `record(state, path)` returns. It undoes its choices before it ends, and fails with `WrongState` as `resume` does. |
 | `loan.take_turn_with_edit(start, budget, record, change)` | The same, with `edit_state(change)` after each solution is recorded. |
-| `accept(report)` | Ends the loan, adds to the pool's `steps`, and leaves the rest of the work waiting. It fails with `NotOnLoan`, and changes nothing, unless a loan with that number and that job is out. |
+| `accept(report)` | Ends the loan, adds to the pool's `steps`, and leaves the rest of the work waiting. It fails with `NotOnLoan`, and changes nothing, unless a loan with that number, job and restart number is out. |
+| `restart(number)` | Marks a restart from a save. From then on, the pool only accepts reports on the loans that were out in that save, or that it has made since. |
 | `loans()` | Lists the loans that are out, in the search's order. |
 | `recall(number)`, `recall_all()` | The job waits again, and its next loan has a new number. `recall` fails with `NotOnLoan` if that loan isn't out. |
 | `take_solution()` | Removes and returns the next solution, or none if there's none to take yet. |
@@ -187,17 +188,65 @@ fn main() {
 
 - **Workers are trusted not to forge reports.** The pool never sees a state, so it can't tell a report
   that's made up, or is from another problem with the same loan, from a true one.
-- **Pools, loans and reports can be written as JSON or bytes** if your choices and solutions can. After
-  a restart, the save's loans are still out. Recall them unless their workers will still report. The
-  solutions that you took after the save will come again.
+- **Pools, loans and reports can be written as JSON or bytes** if your choices and solutions can.
+  Those that an earlier version saved still open, but it can't read this version's bytes.
 - **For branch and bound,** give each turn's start the best bound so far. It drops work as in a resume,
   and solutions that were already accepted stay. Take that bound from the accepted reports as you make
   the loan, and go back to the saved one at a restart. A bound from a report that's lost can reject the
-  very solution that set it.
+  very solution that set it. A loan keeps its bound, so to give it a later one, recall it and lend again.
 - **To keep many workers busy, lend after each report,** since a job is only split when no other waits.
   Each turn begins with a resume, so give it a budget that's well above its job's size.
 - **Holding solutions doesn't slow lending, reporting or taking.** Their time grows with the number of
   loans. When a report closes the gap between two runs of solutions, just the shorter run is moved.
+
+### Restarting from a save
+A restarted pool numbers its loans from where the save left off, so a new loan can look just like one
+from the run that you abandoned. That run may have had a bound that the save doesn't. So **each time
+you go back to a save, call `restart` with a number that you've never given that pool.** Any Int will do,
+in any order. It can't come from the save, since you may go back to that twice. Use a count that you
+store before you lend again, or a large random number.
+
+```stet
+import json
+import you/backtrack { NotOnLoan, Pool, Search, unlimited }
+
+// Scale is as above. For branch and bound, save the bound with the pool, and go back to both.
+type ScalePool = Pool<Int, List<Int>>
+
+fn restart(saved: Str, number: Int) -> ScalePool {
+  var pool = json.decode<ScalePool>(saved)
+  pool.restart(number)
+
+  // The save's loans are still out. Recall them, unless their workers will still report.
+  pool.recall_all()
+  pool
+}
+
+fn main() {
+  start = Scale { weights: [1, 2, 3, 4, 5, 6] }
+  saved = json.encode(ScalePool.new(Search.new(start).position, :search))
+
+  // This run is abandoned while a worker is busy with loan 1.
+  var pool = restart(saved, 1)
+  :loan(earlier) = pool.lend() else return
+  slow = earlier.take_turn(start, unlimited, (_, path) => copy path)
+
+  // The next run lends the same job under the same number, and isn't fooled.
+  pool = restart(saved, 2)
+  :loan(loan) = pool.lend() else return
+  pool.accept(slow) catch NotOnLoan(_) { Console.print("the slow report is refused") }
+  pool.accept(loan.take_turn(start, unlimited, (_, path) => copy path))
+  Console.print("the new one is accepted")
+}
+```
+```text
+the slow report is refused
+the new one is accepted
+```
+
+The solutions that you took after the save will come again. **If you give no number, or reuse one, the
+pool can lose the best solution,** with no warning, since it may accept a report from an abandoned run
+whose loan has the same number and job. Under a fixed bound, that does no harm.
 
 ## What's proved
 These are proved in proved.stet, of the calls that you make, for any budget and any depth.
@@ -237,8 +286,8 @@ These are proved of a pool, in pool.stet, turn.stet, proofs/turns.stet and proof
   That holds however loans are recalled, and however reports are lost, late or repeated. It holds if
   you go back to a save too, except that the solutions you took after that save come again.
 - **In search order, those solutions come in the order of a plain recursive search,** with no gaps.
-- **A report is accepted just if a loan with its number and its job is out,** and a recall just if one
-  with its number is. Either ends that loan, and one that's refused changes nothing.
+- **A report is accepted just if a loan with its number, job and restart number is out,** and a recall
+  just if one with its number is. Either ends that loan, and one that's refused changes nothing.
 - **`lend` gives a loan whenever a job is waiting,** and never says `:done` while work is left.
 - **A turn keeps to its budget,** and leaves work only if it has used it all. For a turn with an edit,
   that's proved just of the steps that it reports.
@@ -254,8 +303,7 @@ These are proved of a pool, in pool.stet, turn.stet, proofs/turns.stet and proof
 - They take one skip at a time. What a whole run with many skips yields is only tested.
 - An edit or a skip applies to one search. It doesn't reach a job that was already saved or given away.
 - A pool's solutions, their order and its total are proved for turns that all have the same start,
-  record the path and make no edit. They aren't proved for branch and bound, where late reports from
-  before two restarts can lose the best solution (see REVIEWS.md).
+  record the path and make no edit. They aren't proved for branch and bound.
 - They're about calls that return. They don't show that a call ends, or that it doesn't panic.
 - proved.stet and proofs/turns.stet repeat the bodies of `next`, `run`, `split`, `resume`, `estimate`, a
   turn and some helpers, and prove that each copy does just what the real one does. If you change one,
@@ -267,9 +315,10 @@ its path, branches out of order, or a path or an earlier stop while its start is
 that the package makes are proved not to. A negative budget, or fewer than one probe, is a panic.
 
 A pool is refused when read if it has two loans with one number, a loan that it hasn't made, an empty or
-contradictory job, anything before the start, more solutions than steps, or solutions held back in
-arrival order. Loans and reports are checked likewise, and those that the package makes are proved to
-pass. A save in which a job was repeated or left out isn't noticed, since only the state could tell.
+contradictory job, anything before the start, more solutions than steps, solutions held back in arrival
+order, or a restart number on a job that's waiting or in a pool that has none. Loans and reports are
+checked likewise, and those that the package makes are proved to pass. A save in which a job was
+repeated or left out isn't noticed, since only the state could tell.
 
 ## What's only tested
 - That whole runs end, yield solutions in a recursive search's order, and take the same steps however
@@ -290,6 +339,8 @@ pass. A save in which a job was repeated or left out isn't noticed, since only t
   next number.
 - That pools, loans and reports read back as they were written.
 - That a turn undoes its choices, and that one with an edit reports all the steps that it took.
+- That branch and bound in a pool gives a best solution if each restart has a new number. That's tested
+  on random runs with lost, late and repeated reports.
 - Pools with edits, tighter bounds or a varying order of choices.
 - test/large.stet runs a search that's a million choices deep, one that's a million wide, one with
   an edit after each of a million solutions, and one call of 33 million steps. It also puts the deep

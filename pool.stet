@@ -10,7 +10,13 @@ import random { Rng }
 pub type LoanNumber = Int where it >= 1
 
 // A job that a worker has been asked to do.
-pub type Loan<Choice: Owned> { pub readonly number: LoanNumber, pub readonly job: Job<Choice> }
+pub type Loan<Choice: Owned> {
+  pub readonly number: LoanNumber,
+  pub readonly job: Job<Choice>,
+
+  // The pool's restart number when it made this loan.
+  pub readonly restart_number: Int? = none,
+}
   claim not @job.is_empty(), "has no work"
 
 pub Loan is Equal
@@ -31,8 +37,8 @@ NotOnLoan is Shown {
 // `:arrival` order, it can be taken as soon as its own report has been accepted.
 pub type SolutionOrder = search | arrival
 
-// A Solution is whatever the workers record of each one. No field has a default, so that a save
-// that has lost one is refused.
+// A Solution is whatever the workers record of each one. Only the restart number can be left out,
+// so that a save that has lost any other field is refused.
 pub type Pool<Choice: Owned, Solution: Owned> {
   pub readonly order: SolutionOrder,
 
@@ -40,6 +46,9 @@ pub type Pool<Choice: Owned, Solution: Owned> {
   pub readonly steps: Budget,
 
   loans_made: Size,
+
+  // The number that `restart` was last given, if any.
+  pub readonly restart_number: Int?,
 
   // The solutions that can be taken now.
   internal readonly ready: Deque<Solution>,
@@ -51,6 +60,10 @@ pub type Pool<Choice: Owned, Solution: Owned> {
   claim every piece in @pieces { not piece.job.is_empty() }, "has a job with no work"
   claim every piece in @pieces { (piece.loan_number else 0) <= @loans_made },
     "has a loan that it hasn't made"
+  claim every piece in @pieces {
+    piece.restart_number is none or (piece.loan_number is not none and @restart_number is not none)
+  },
+    "has a stray restart number"
 
   // allow(slow-guard): there's about one piece for each worker, however many solutions are held.
   claim every i in 0..@pieces.size {
@@ -78,14 +91,31 @@ internal data Piece<Choice: Owned, Solution: Owned> {
   // It's none while the job is waiting.
   loan_number: LoanNumber? = none,
 
+  // The loan's restart number, which may be from before the pool's.
+  restart_number: Int? = none,
+
   // The solutions that come after this job and before the next, which search order holds back.
   held: Deque<Solution>,
+}
+
+fn Piece.end_loan(edit self) {
+  @loan_number = none
+  @restart_number = none
 }
 
 pub fn Pool.new(take job: Job<Choice>, order: SolutionOrder) -> Pool<Choice, Solution> {
   var pieces = List<Piece<Choice, Solution>>()
   if not job.is_empty() { pieces.push(Piece { job, held: Deque() }) }
-  Pool { order, steps: 0, loans_made: 0, ready: Deque(), pieces }
+  Pool { order, steps: 0, loans_made: 0, restart_number: none, ready: Deque(), pieces }
+}
+
+// Call this each time that you go back to a save, with a number that you've never given this pool
+// before. The save's loans are still out, but a report on any loan that was made between the save
+// and now will be refused, even if its number and its job match a new one's.
+pub fn Pool.restart(edit self, number: Int) {
+  claim identical(self, Pool { ..old self, restart_number: number })
+
+  @restart_number = number
 }
 
 // Whether all the work has been reported. There may still be solutions to take.
@@ -97,7 +127,10 @@ pub fn Pool.lend<Choice: Owned + Copy + Equal, Solution: Owned>(edit self) -> Of
   claim (result is :done) == (old self).is_done()
   claim (result is :loan(_)) == any piece in old @pieces { piece.loan_number is none }
   claim if result is :loan(loan) {
-    loan.number == old @loans_made + 1 and @loans_made == loan.number and @is_out(loan)
+    loan.number == old @loans_made + 1
+      and @loans_made == loan.number
+      and loan.restart_number == @restart_number
+      and @is_out(loan)
   } else {
     identical(self, old self)
   }
@@ -109,7 +142,8 @@ pub fn Pool.lend<Choice: Owned + Copy + Equal, Solution: Owned>(edit self) -> Of
   number = LoanNumber(@loans_made + 1)
   @loans_made = number
   @pieces[at].loan_number = number
-  :loan(Loan { number, job: @pieces[at].job })
+  @pieces[at].restart_number = @restart_number
+  :loan(Loan { number, job: @pieces[at].job, restart_number: @restart_number })
 }
 
 fn Pool.split<Choice: Owned + Copy, Solution: Owned>(edit self, at: Size) {
@@ -118,9 +152,9 @@ fn Pool.split<Choice: Owned + Copy, Solution: Owned>(edit self, at: Size) {
   @pieces.insert(at + 1, Piece { job: later, held })
 }
 
-// Ends the loan that the report answers, and leaves any unfinished work waiting. The job has to
-// match as well as the number, since a pool that's restarted from a save gives out its numbers
-// again.
+// Ends the loan that the report answers, and leaves any unfinished work waiting. The job and the
+// restart number have to match too, since a pool that's restarted from a save gives out its loan
+// numbers again.
 pub fn Pool.accept<Choice: Owned + Equal, Solution: Owned>(
   edit self,
   take report: Report<Choice, Solution>,
@@ -134,7 +168,9 @@ pub fn Pool.accept<Choice: Owned + Equal, Solution: Owned>(
 
   Report { loan, solutions, steps, rest } = take report
   at = @find_loan(loan.number) else fail NotOnLoan { number: loan.number }
-  if @pieces[at].job != loan.job { fail NotOnLoan { number: loan.number } }
+  if @pieces[at].restart_number != loan.restart_number or @pieces[at].job != loan.job {
+    fail NotOnLoan { number: loan.number }
+  }
 
   @steps += steps
   var found = Deque.of(solutions)
@@ -142,7 +178,7 @@ pub fn Pool.accept<Choice: Owned + Equal, Solution: Owned>(
     join(edit found, @pieces.remove(at).held)
   } else {
     @pieces[at].job = rest
-    @pieces[at].loan_number = none
+    @pieces[at].end_loan()
   }
 
   if at == 0 or @order is :arrival {
@@ -175,7 +211,11 @@ pub fn Pool.take_solution(edit self) -> Solution? { @ready.pop_front() }
 
 // The loans that are out, in the search's order.
 pub fn Pool.loans<Choice: Owned + Copy, Solution: Owned>(self) -> List<Loan<Choice>> {
-  @pieces.filter_map(piece => Loan { number: try piece.loan_number, job: piece.job })
+  @pieces.filter_map(piece => Loan {
+    number: try piece.loan_number,
+    job: piece.job,
+    restart_number: piece.restart_number,
+  })
 }
 
 // Ends a loan without a report. Its job waits again, and any report on it will be refused.
@@ -184,13 +224,13 @@ pub fn Pool.recall(edit self, number: Int) fails NotOnLoan {
   claim if succeeds { not @has_loan(number) } else { identical(self, old self) }
 
   at = @find_loan(number) else fail NotOnLoan { number }
-  @pieces[at].loan_number = none
+  @pieces[at].end_loan()
 }
 
 pub fn Pool.recall_all(edit self) {
   claim every piece in @pieces { piece.loan_number is none }
 
-  for edit piece in @pieces { piece.loan_number = none }
+  for edit piece in @pieces { piece.end_loan() }
 }
 
 fn Pool.find_loan(self, number: Int) -> Int? {
@@ -222,7 +262,11 @@ pub spec fn Pool.has_loan(self, number: Int) -> Bool {
   any piece in @pieces { piece.loan_number == number }
 }
 
-// Whether a loan with the same number and the same job is out.
+// Whether a loan with the same number, job and restart number is out.
 pub spec fn Pool.is_out<Choice: Owned + Equal, Solution: Owned>(self, loan: Loan<Choice>) -> Bool {
-  any piece in @pieces { piece.loan_number == loan.number and piece.job == loan.job }
+  any piece in @pieces {
+    piece.loan_number == loan.number
+      and piece.job == loan.job
+      and piece.restart_number == loan.restart_number
+  }
 }

@@ -8,7 +8,13 @@ import ./words { PathPool, PathReport, four_words, lend, new_pool, take_all, tur
 
 type Format = json | bytes
 
-fn restart(save: PathPool, _number: Int, format: Format) -> PathPool {
+fn restart(save: PathPool, number: Int, format: Format) -> PathPool {
+  var pool = reread(save, format)
+  pool.restart(number)
+  pool
+}
+
+fn reread(save: PathPool, format: Format) -> PathPool {
   match format {
     :json => json.decode<PathPool>(json.encode(save))
     :bytes => bytes.try_decode<PathPool>(bytes.encode(save)) else panic("it wasn't read")
@@ -154,6 +160,28 @@ test "a restarted pool accepts reports on the loans in its save, and on no later
   again = lend(edit from_first)
   expect again.number == 3 and again.job == third.loan.job
   expect_refused(edit from_first, third)
+}
+
+test "a restart's number outlasts a save, and `loans` lists each loan as it was made" {
+  var pool = new_pool()
+  first = lend(edit pool)
+  pool.restart(7)
+  pool = reread(pool, each(Format.all))
+  second = lend(edit pool)
+  expect first.restart_number is none and second.restart_number == 7
+  pool.restart(8)
+  expect pool.loans() == [first, second]
+}
+
+test "with no restart number, or one that's reused, a report that matches is accepted" {
+  var save = new_pool()
+  if each(false, true) { save.restart(7) }
+  is_reused = each(false, true)
+  var pools =
+    List.filled_by(2, _ => if is_reused { restart(save, 8, :json) } else { reread(save, :json) })
+  slow = turn(lend(edit pools[0]))
+  _ = lend(edit pools[1])
+  expect pools[1].accept(slow) succeeds
 }
 
 // A loan is known here by its report's place in the list of all that were ever made, which no

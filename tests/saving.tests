@@ -4,8 +4,8 @@ import bytes { Bytes }
 import codec
 import json { Json }
 import ./words {
-  PathPool, PathReport, branches, finish, four_words, lend, new_pool, numbers_out, take_all, turn,
-  two_bits,
+  PathPool, PathReport, Word, branches, finish, four_words, lend, new_pool, numbers_out, take_all,
+  turn, two_bits,
 }
 
 type Format = json | bytes
@@ -95,11 +95,11 @@ test "the saved forms stay the same, and a restarted pool accepts a report from 
   expect json.encode(pool) == saved_pool and json.encode(loan) == saved_loan
   expect json.encode(turn(loan)) == saved_report
   expect codec.hex(bytes.encode(pool))
-    == "85df30bb63019dfaa6d0afa203188b0fa008f2036142010084901abb384b54b1c9a1029f6025d501010000"
-      + "420000e06084901abb384b54b1c9a1029f6025d501010000420100c09aa8056142000003"
+    == "86df30bb63019dfaa6d0af81fea204188b0fa008f281fe036142010084901abb384b54b1c9a1029f6025d5"
+      + "01010000420000e0e06084901abb384b54b1c9a1029f6025d501010000420100e0c09aa8056142000003e0"
   expect codec.hex(bytes.encode(turn(loan)))
-    == "8440525c8f019d2ad76142000182766b08f20384901abb384b54b1c9a1029f6025d5010100004200000184"
-      + "901abb384b54b1c960000040"
+    == "8440525c8f019d2ad76142000183766b08f281fe0384901abb384b54b1c9a1029f6025d501010000420000"
+      + "e00184901abb384b54b1c960000040"
 
   expect json.decode<Loan<Int>>(saved_loan) == loan
   expect bytes.try_decode<Loan<Int>>(bytes.encode(loan)) == loan
@@ -108,6 +108,17 @@ test "the saved forms stay the same, and a restarted pool accepts a report from 
   restarted.accept(json.decode<PathReport>(saved_report))
   finish(edit restarted)
   expect take_all(edit restarted) == four_words and restarted.steps == 7
+}
+
+test "restart numbers are saved under the same name in a pool and its loans" {
+  var pool = new_pool(Word { length: 0 })
+  pool.restart(7)
+  job = `{"is_start_due":true,"path":[],"untried":[]}`
+  expect json.encode(lend(edit pool)) == `{"number":1,"job":` + job + `,"restart_number":7}`
+  expect json.encode(pool)
+    == `{"order":"search","steps":0,"loans_made":1,"restart_number":7,"ready":[],"pieces":[{"job":`
+      + job
+      + `,"loan_number":1,"restart_number":7,"held":[]}]}`
 }
 
 fn from_hex(text: Str) -> List<u8> { codec.from_hex(text) else panic("it isn't hex") }
@@ -127,18 +138,19 @@ data ForgedPool is Json, Bytes {
   order: SolutionOrder,
   steps: Int,
   loans_made: Int,
+  restart_number: Int?,
   ready: List<List<Int>>,
   pieces: List<ForgedPiece>,
 }
 
-data ForgedPiece { job: ForgedJob, loan_number: Int?, held: List<List<Int>> }
+data ForgedPiece { job: ForgedJob, loan_number: Int?, restart_number: Int?, held: List<List<Int>> }
 data ForgedJob { is_start_due: Bool, path: List<Int>, untried: List<Branch<Int>> }
 
 test "a pool that contradicts itself can't be read, as JSON or as bytes" {
   var forged = json.decode<ForgedPool>(saved_pool)
   expect bytes.try_decode<PathPool>(bytes.encode(forged)) == busy_pool()
   start = ForgedJob { is_start_due: true, path: [], untried: [] }
-  complaint = match each(0..11) {
+  complaint = match each(0..13) {
     0 => {
       forged.pieces[1].loan_number = 3
       "two loans with one number"
@@ -178,6 +190,15 @@ test "a pool that contradicts itself can't be read, as JSON or as bytes" {
     9 => {
       forged.pieces[1].job = start
       "work before its start"
+    }
+    10 => {
+      forged.pieces[0].restart_number = 7
+      "a stray restart number"
+    }
+    11 => {
+      forged.restart_number = 7
+      forged.pieces[1].restart_number = 7
+      "a stray restart number"
     }
     else => {
       forged.pieces[0].job = start
