@@ -1,5 +1,6 @@
 // Keeps many jobs that were given away, and checks the most memory that this process has used.
-import backtrack { Job, Problem, Search, unlimited }
+import backtrack { Job, Pool, Problem, Search, unlimited }
+import random
 import unix
 
 const megabyte = 1_000_000
@@ -41,7 +42,68 @@ fn check_orderings(splits_a_copy: Bool) {
   if branches != 94_950 { panic("the jobs have {branches} branches") }
 }
 
+// Each level has its own number of choices, and only the last level has solutions.
+data Tower { widths: List<Int>, depth: Int = 0 }
+
+Tower is Problem {
+  fn list_choices(self, edit choices: List<Int>) {
+    for choice in 0..(@widths.get(@depth) else 0) { choices.push(choice) }
+  }
+
+  fn apply(edit self, _choice: Int) { @depth += 1 }
+  fn undo(edit self, _choice: Int) { @depth -= 1 }
+  fn is_solution(self) -> Bool { @depth == @widths.size }
+}
+
+// It has up to 200,000 branches at its first solution, on anything from 1 level to 65,536.
+fn random_tower(edit rng: random.Rng) -> Tower {
+  height = 1 << rng.below(17)
+  Tower { widths: List.filled_by(height, _ => 1 + rng.below(200_000 / height)) }
+}
+
+// All that has been given away, or has given work away. Nothing is freed, since the peak never
+// falls.
+data Hoard { jobs: List<Job<Int>> = [], pools: List<Pool<Int, ()>> = [], bytes: Int = 0 }
+
+fn bytes_in(job: Job<Int>) -> Int { 200 + 8 * job.path.size + 16 * job.untried.size }
+
+type Giver = search | any_job | pool
+
+fn Hoard.add_splits(edit self, giver: Giver, edit rng: random.Rng) {
+  var search = Search.new(random_tower(edit rng)), jobs = List<Job<Int>>()
+  _ = search.next(unlimited)
+  match giver {
+    :search => while jobs.size < 100 and search.split() is some(job) { jobs.push(job) }
+    :any_job => {
+      jobs.push(search.position)
+      for _ in 0..300 {
+        if jobs[rng.below(jobs.size)].split() is some(job) { jobs.push(job) }
+      }
+    }
+    :pool => {
+      var pool = Pool<Int, ()>.new(search.position, :search)
+      for _ in 0..100 { _ = pool.lend() }
+      @bytes += pool.loans().sum(loan => bytes_in(loan.job))
+      @pools.push(pool)
+    }
+  }
+
+  @bytes += jobs.sum(job => bytes_in(job))
+  @jobs.append(jobs)
+}
+
+// Whatever the search's shape, and whatever is split, jobs take little more than their own size.
+fn check_any_splits() {
+  var hoard = Hoard {}, rng = random.new(1)
+  for round in 0..60 {
+    giver = Giver.all[round % 3]
+    hoard.add_splits(giver, edit rng)
+    check_peak(50 * megabyte + hoard.bytes * 3 / 2, "round {round}, which split {giver},")
+  }
+}
+
 fn main() {
   check_orderings(false)
   check_orderings(true)
+  check_any_splits()
 }
