@@ -77,7 +77,7 @@ under 2 seconds on four cores.
 | `run(budget, visit)` | Calls `visit(state, path)` for each solution within the budget. Then ask `is_finished()`. |
 | `skip()` | Drops the untried branches that lead on from the place where `next` or `run` last stopped, with all that's under them. It returns how many choices it dropped at that place, allowed or not, which may be 0. It takes no steps, and doesn't move the search. |
 | `position` | The work that's left, as a `Job`. It can be written as JSON or bytes if your choices can. |
-| `split()` | Gives away half of the branches nearest to the start, as a `Job`, or none if fewer than two branches are left. A `Job` has `split()` too. |
+| `split()` | Gives away half of the branches nearest to the start, as a `Job`, or none if fewer than two branches are left. A `Job` has `split()` too. What's given takes memory in proportion to its own size. |
 | `Search.resume(start, job)` | Takes up a job. It fails with `WrongState` if the state doesn't list the job's choices. It then undoes what it applied, and doesn't give the start back. |
 | `estimate(probes, edit rng)` | Guesses the `steps` and `solutions` that are left, by random probes, and then puts the state back. |
 | `edit_state(change)` | Changes something that `apply` and `undo` leave alone, such as a best score. The search stays where it is until your next call that moves it. |
@@ -346,3 +346,5 @@ repeated or left out isn't noticed, since only the state could tell.
   an edit after each of a million solutions, and one call of 33 million steps. It also puts the deep
   and wide ones through a pool, and runs a pool that holds a million solutions. It skips a million times
   in a wide search and in a deep one, which is the only check of a skip's time.
+- That a split's jobs take memory in proportion to their size. test/memory.stet keeps thousands of them,
+  from searches, jobs and pools of many shapes.

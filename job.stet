@@ -55,8 +55,11 @@ pub fn Job.split<Choice: Owned + Copy>(edit self) -> Job<Choice>? {
 
   if @untried.size < 2 { return none }
   depth = @untried[0].depth
-  kept = @untried.split_off(@untried_at(depth).size.ceil_div(2))
-  given = replace(edit @untried, kept)
+  count = @untried_at(depth).size.ceil_div(2)
+
+  // Both parts get new lists, since one that kept the old list would keep all of its memory.
+  given = copy @untried[..count]
+  @untried = @untried.split_off(count)
   Job { is_start_due: false, path: copy @path[..depth], untried: given }
 }
 
