@@ -195,7 +195,12 @@ fn main() {
   the loan, and go back to the saved one at a restart. A bound from a report that's lost can reject the
   very solution that set it. A loan keeps its bound, so to give it a later one, recall it and lend again.
 - **To keep many workers busy, lend after each report,** since a job is only split when no other waits.
-  Each turn begins with a resume, so give it a budget that's well above its job's size.
+- **Before its first step, each turn pays for a resume.** It applies the job's path, has the start and
+  each state on that path list all of their choices, and makes one pass over each list to check the
+  job. The job is also copied a few times on its way out and back. So even a tiny job costs a
+  millisecond or two if it's under a state that lists a million Ints. If a state lists its choices in
+  another order than the job has them, they're counted in a Map, which is dozens of times slower. Give a
+  turn a budget that's large beside both the job's size and the number of choices listed on its path.
 - **Holding solutions doesn't slow lending, reporting or taking.** Their time grows with the number of
   loans. When a report closes the gap between two runs of solutions, just the shorter run is moved.
 
@@ -348,3 +353,5 @@ repeated or left out isn't noticed, since only the state could tell.
   in a wide search and in a deep one, which is the only check of a skip's time.
 - That a split's jobs take memory in proportion to their size. test/memory.stet keeps thousands of them,
   from searches, jobs and pools of many shapes.
+- What a turn costs before its first step. test/wide.stet takes a thousand turns under a million
+  choices, and times resumes of many shapes against listing their choices.

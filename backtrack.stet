@@ -110,7 +110,7 @@ internal fn Search.lists_choices_of(self, job: Job<P.Choice>) -> Bool {
   var needed = job.untried_at(depth).map(branch => branch.choice), listed = List<P.Choice>()
   if depth < job.path.size { needed.push(job.path[depth]) }
   @state.list_choices(edit listed)
-  has_all(listed, needed)
+  has_in_order(listed, needed) or has_all(listed, needed)
 }
 
 // Takes over the job's branches, as far down its path as this search has come. They're moved, so
@@ -125,6 +125,24 @@ internal fn Search.adopt_branches(edit self, take job: Job<P.Choice>) {
   var kept = job.untried
   kept.truncate(kept.partition_point(branch => branch.depth <= reached))
   @position.untried = kept
+}
+
+// Whether the needed choices, from last to first, are listed in that order. They are if the state's
+// order is fixed, and one pass shows that dozens of times faster than `has_all` can.
+fn has_in_order<Choice: Key + Copy>(listed: [Choice], needed: [Choice]) -> Bool {
+  claim if result {
+    every choice in needed { needed.count_of(choice) <= listed.count_of(choice) }
+  }
+
+  var left = needed.size
+  for at, choice in listed {
+    invariant every c: Choice { needed[left..].count_of(c) <= listed[..at].count_of(c) }
+
+    if left == 0 { break }
+    if choice == needed[left - 1] { left -= 1 }
+  }
+
+  left == 0
 }
 
 // Whether each choice is listed at least as often as it's needed. The order is ignored, since a
