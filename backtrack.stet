@@ -110,12 +110,13 @@ internal fn Search.lists_choices_of(self, job: Job<P.Choice>) -> Bool {
   var needed = job.untried_at(depth).map(branch => branch.choice), listed = List<P.Choice>()
   if depth < job.path.size { needed.push(job.path[depth]) }
   @state.list_choices(edit listed)
-  has_in_order(listed, needed) or has_all(listed, needed)
+  has_all(listed, needed)
 }
 
 // Takes over the job's branches, as far down its path as this search has come. They're moved, so
 // that a wide search doesn't pay for all of them after each edit.
 internal fn Search.adopt_branches(edit self, take job: Job<P.Choice>) {
+  proved require job.is_start_due or not @position.is_start_due
   claim identical(@position.untried, job.untried.filter(branch => branch.depth <= @path().size))
   claim if @path().size == job.path.size { identical(@position.untried, job.untried) }
   claim @position.has_left_stop == (job.has_left_stop or @path().size < job.path.size)
@@ -127,29 +128,12 @@ internal fn Search.adopt_branches(edit self, take job: Job<P.Choice>) {
   @position.untried = kept
 }
 
-// Whether the needed choices, from last to first, are listed in that order. They are if the state's
-// order is fixed, and one pass shows that dozens of times faster than `has_all` can.
-fn has_in_order<Choice: Key + Copy>(listed: [Choice], needed: [Choice]) -> Bool {
-  claim if result {
-    every choice in needed { needed.count_of(choice) <= listed.count_of(choice) }
-  }
-
-  var left = needed.size
-  for at, choice in listed {
-    invariant every c: Choice { needed[left..].count_of(c) <= listed[..at].count_of(c) }
-
-    if left == 0 { break }
-    if choice == needed[left - 1] { left -= 1 }
-  }
-
-  left == 0
-}
-
 // Whether each choice is listed at least as often as it's needed. The order is ignored, since a
 // state that keeps its choices in a Set may list them in another order after an undo.
 fn has_all<Choice: Key + Copy>(listed: [Choice], needed: [Choice]) -> Bool {
   claim result == every choice in needed { needed.count_of(choice) <= listed.count_of(choice) }
 
+  if has_in_order(listed, needed) { return true }
   var spare = Map<Choice, Int>()
   for at, choice in listed {
     invariant every c: Choice { (spare.get(c) else 0) == listed[..at].count_of(c) }
@@ -166,6 +150,24 @@ fn has_all<Choice: Key + Copy>(listed: [Choice], needed: [Choice]) -> Bool {
   }
 
   spare.all((_, count) => count >= 0)
+}
+
+// Whether the needed choices, from last to first, are listed in that order. They are if the state's
+// order is fixed, and one pass shows that dozens of times faster than counting them can.
+fn has_in_order<Choice: Key + Copy>(listed: [Choice], needed: [Choice]) -> Bool {
+  claim if result {
+    every choice in needed { needed.count_of(choice) <= listed.count_of(choice) }
+  }
+
+  var left = needed.size
+  for at, choice in listed {
+    invariant every c: Choice { needed[left..].count_of(c) <= listed[..at].count_of(c) }
+
+    if left == 0 { break }
+    if choice == needed[left - 1] { left -= 1 }
+  }
+
+  left == 0
 }
 
 // The choices in force, from first to last.
@@ -280,7 +282,7 @@ internal fn Search.set_work_aside(edit self) -> Job<P.Choice> {
 
 // Follows `return_to`, which has just had each choice on the path judged.
 internal fn Search.take_work_back(edit self, take job: Job<P.Choice>) {
-  proved require @path().size <= job.path.size
+  proved require @path().size <= job.path.size and not @position.is_start_due
 
   is_start_due = job.is_start_due
   @adopt_branches(job)
