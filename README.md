@@ -279,20 +279,25 @@ These are proved in proved.stet, of the calls that you make, for any budget and 
   hold your edit, so the start that you resume from has to have it too.
 
 These are proved of a skip, in backtrack.stet and proofs/skips.stet.
-- **A skip drops and counts just the branches at the end of the path.** It leaves the state, the path
-  and the steps alone, and an earlier edit is still heeded. The rules above then hold of what's left.
+- **A skip drops and counts just the branches at the end of the path,** or none if the search has left
+  the place where it stopped. It leaves the state, the path and the steps alone, and an earlier edit is
+  still heeded. The rules above then hold of what's left.
+- **After an edit, a skip leaves the same work whether or not an estimate or a resume comes first.**
+  `next` and `run` make wherever they stop the place that a skip means, even with a budget of 0.
 - **A skip loses only what's under its place.** Every other solution that was left is still left, as
   often and in the same order.
-- **After a skip, the search has no work left under that place,** and keeps all its other work. If a
-  choice on the path is listed twice, though, its second branch can still lead there.
+- **After a skip at the end of the path, the search has no work left under that place,** and keeps all
+  its other work. If a choice on the path is listed twice, though, its second branch can still lead there.
 
-These are proved of a pool, in pool.stet, turn.stet, proofs/turns.stet and proofs/pools.stet.
+These are proved of a pool, in pool.stet, turn.stet and the folder proofs/.
 - **Under a fixed bound, a pool gives each of its job's solutions once, and totals the job's steps.**
   That holds however loans are recalled, and however reports are lost, late or repeated. It holds if
   you go back to a save too, except that the solutions you took after that save come again.
 - **In search order, those solutions come in the order of a plain recursive search,** with no gaps.
 - **A report is accepted just if a loan with its number, job and restart number is out,** and a recall
   just if one with its number is. Either ends that loan, and one that's refused changes nothing.
+- **If each restart has a new number, no two loans are ever alike,** even in runs that were abandoned, so
+  a report on one is never taken for a report on another. A restart leaves just the save's loans out.
 - **`lend` gives a loan whenever a job is waiting,** and never says `:done` while work is left.
 - **A turn keeps to its budget,** and leaves work only if it has used it all. For a turn with an edit,
   that's proved just of the steps that it reports.
@@ -305,10 +310,11 @@ These are proved of a pool, in pool.stet, turn.stet, proofs/turns.stet and proof
   `edit_state` makes its change once, and leaves the position alone. The proofs take one edit at a
   time, of a bound that leaves the job's choices listed. What a whole run with many edits yields is
   only tested.
-- They take one skip at a time. What a whole run with many skips yields is only tested.
+- They take one skip at a time, with at most one estimate or resume between it and an edit. What a whole
+  run with many skips yields is only tested.
 - An edit or a skip applies to one search. It doesn't reach a job that was already saved or given away.
 - A pool's solutions, their order and its total are proved for turns that all have the same start,
-  record the path and make no edit. They aren't proved for branch and bound.
+  record the path and make no edit. That branch and bound gives a best solution is only tested.
 - They're about calls that return. They don't show that a call ends, or that it doesn't panic.
 - proved.stet and proofs/turns.stet repeat the bodies of `next`, `run`, `split`, `resume`, `estimate`, a
   turn and some helpers, and prove that each copy does just what the real one does. If you change one,
@@ -333,7 +339,7 @@ repeated or left out isn't noticed, since only the state could tell.
   doesn't.
 - Branch and bound, against a recursive version, and states that list their choices in a varying order.
 - That under any mix of edits, skips, splits, resumes and estimates, the solutions, their order and
-  the steps are those of a slow model.
+  the steps are those of a slow model, and are the same without the resumes and estimates.
 - That the path is applied again just once after any number of edits, and not by `next`, `run` or
   `split` if there were none.
 - States that change something outside themselves, under any mix of calls and bounds.

@@ -45,7 +45,7 @@ pub type Pool<Choice: Owned, Solution: Owned> {
   // The total of the steps in the reports that were accepted.
   pub readonly steps: Budget,
 
-  loans_made: Size,
+  internal readonly loans_made: Size,
 
   // The number that `restart` was last given, if any.
   pub readonly restart_number: Int?,

@@ -9,10 +9,10 @@
 // the loop is written out again here, and `same as` proves that it does just what the real call
 // does.
 //
-// The pool's rules are in proofs/turns.stet and proofs/pools.stet, and a skip's are in
-// proofs/skips.stet.
+// The pool's rules are in proofs/turns.stet, proofs/pools.stet and proofs/restarts.stet, and a
+// skip's are in proofs/skips.stet.
 
-part proofs/puzzle, proofs/lemmas, proofs/turns, proofs/pools, proofs/skips
+part proofs/puzzle, proofs/lemmas, proofs/turns, proofs/pools, proofs/restarts, proofs/skips
 
 import random { Rng }
 import ./backtrack {

@@ -7,7 +7,8 @@ part of proved
 pub type PathPool = Pool<Int, List<Int>>
 
 // `lend` has a worker take a turn too. Its report is kept for good, so that it can be delivered at
-// any later time, any number of times, or never. `restart` goes back to any save.
+// any later time, any number of times, or never. `restart` goes back to any save, with any number
+// or none.
 pub type Event =
   | lend(Budget)
   | deliver(Size)
@@ -15,7 +16,7 @@ pub type Event =
   | recall_all
   | take_solution
   | save
-  | restart(Size)
+  | restart(Size, Int?)
 
 pub data Books { pool: PathPool, taken: List<List<Int>> = [] }
 
@@ -66,7 +67,10 @@ pub fn run_pool(
         books.taken.push(path)
       }
       :save => saves.push(books)
-      :restart(pick) => if pick < saves.size { books = saves[pick] }
+      :restart(pick, number) => if pick < saves.size {
+        books = saves[pick]
+        if number is some(given) { books.pool.restart(given) }
+      }
     }
   }
 

@@ -41,3 +41,32 @@ pub fn skip(edit search: Search<Walk>, puzzle: Puzzle, height: Int) -> Size {
   proof if not before.has_left_stop { skip_cuts_out(puzzle, before, search.position, height) }
   dropped
 }
+
+pub data SkippedWays { first: Search<Walk>, later: Ways }
+
+// Whatever an edit rejects, a skip leaves the same work whether it comes straight after the edit,
+// or after a resume, an estimate, or the way that a split begins.
+pub fn skip_after_edit(
+  take search: Search<Walk>,
+  bound: Puzzle,
+  probes: ProbeCount,
+  edit rng: Rng,
+  horizon: Size?,
+) -> SkippedWays {
+  proved require is_in_step(search, search.state.puzzle) and bound.lists_all(search.position)
+  claim succeeds and are_alike(result.first, result.later.straight)
+  claim succeeds and are_alike(result.first, result.later.resumed)
+  claim succeeds and are_alike(result.first, result.later.estimated)
+
+  var first = copy search
+  first.edit_state(walk => walk.puzzle = bound)
+  _ = first.skip()
+  heed_edits(edit first, bound)
+
+  var later = go_on_after_edit(search, bound, probes, edit rng, horizon)
+  proof allowed_top_is_unique(bound, first.path(), later.straight.path(), old search.position.path)
+  _ = later.straight.skip()
+  _ = later.resumed.skip()
+  _ = later.estimated.skip()
+  SkippedWays { first, later }
+}
