@@ -194,6 +194,8 @@ pub fn Search.next(edit self, budget: Budget) -> Outcome {
 internal fn Search.reset_stop(edit self) { @position.has_left_stop = false }
 
 internal fn Search.advance(edit self, budget: Budget) -> Outcome {
+  claim result is :found or @is_finished() or @steps == old @steps + budget
+
   for taken in 0..budget {
     invariant @steps == old @steps + taken
 
