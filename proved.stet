@@ -257,8 +257,10 @@ pub fn resume(puzzle: Puzzle, job: Job<Int>) -> Search<Walk> {
   var search = Search.without_branches(Walk { puzzle }, job.is_start_due)
   for depth in 0..=job.path.size {
     invariant is_in_step(search, puzzle) and puzzle.allows_all(search.path())
-    invariant puzzle.lists_all_above(job, depth)
     invariant identical(search.path(), job.path[..depth]) and search.position.untried.is_empty()
+
+    // Every depth so far has passed, so a failure names the first that doesn't.
+    invariant puzzle.lists_all_above(job, depth)
 
     if not lists_choices_of(search, job) {
       search.back_up_to(0)

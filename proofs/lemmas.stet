@@ -145,12 +145,10 @@ proof fn first_step_comes_off(puzzle: Puzzle, before: Job<Int>, after: Job<Int>,
   if not before.is_start_due {
     rest = before.routes()[..before.untried.size - 1]
     steps_along_join(puzzle, rest, [tried], height)
-    prove puzzle.steps_along([tried], height) == puzzle.steps_into(tried, height)
     steps_along_join(puzzle, rest, puzzle.children(tried.choices), height)
     children_are_below(puzzle, tried.choices, height)
   }
 
-  prove puzzle.steps_of(before, height) == [tried] + puzzle.steps_of(after, height)
   filter_join([tried], puzzle.steps_of(after, height), route => puzzle.is_yielded(route.choices))
 }
 
@@ -231,7 +229,6 @@ proof fn skip_cuts_out(puzzle: Puzzle, before: Job<Int>, after: Job<Int>, height
   start: [Route<Int>] = if before.is_start_due { [Route { choices: [] }] } else { [] }
   lost = puzzle.steps_along(dropped, height)
   kept = puzzle.steps_along(after.routes(), height)
-  prove identical(before.routes(), after.routes() + dropped)
   steps_along_join(puzzle, after.routes(), dropped, height)
 
   // A skip cuts one run of steps out of the list.
@@ -239,7 +236,6 @@ proof fn skip_cuts_out(puzzle: Puzzle, before: Job<Int>, after: Job<Int>, height
   prove puzzle.steps_of(after, height) == start + kept
   steps_stay_under(puzzle, dropped, path, height)
   solutions_join(puzzle, start + lost, kept)
-  solutions_join(puzzle, start, lost)
   solutions_join(puzzle, start, kept)
   filter_ignores_middle(
     puzzle.solutions_among(start),

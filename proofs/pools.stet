@@ -223,9 +223,7 @@ fn recall_all(edit pool: PathPool, puzzle: Puzzle, height: Int) {
   proved require puzzle.fits_all(pool)
   claim puzzle.fits_all(pool) and puzzle.owes_alike(pool, old pool, height)
 
-  spec before = pool.pieces
   pool.recall_all()
-  proof same_work(puzzle, before, pool.pieces, height)
 }
 
 fn take_solution(edit pool: PathPool, puzzle: Puzzle, height: Int) -> List<Int>? {

@@ -163,7 +163,8 @@ fn advance_in_order(
 
   for taken in 0..budget {
     invariant is_sound(search, puzzle) and search.steps == old search.steps + taken
-    invariant search.position.is_start_due == (old search.position.is_start_due and taken == 0)
+
+    // The steps so far have found nothing, and have come off the job's.
     invariant puzzle.solutions_of(search.position, height)
       == puzzle.solutions_of(old search.position, height)
     invariant puzzle.steps_of(old search.position, height).size
@@ -177,8 +178,6 @@ fn advance_in_order(
   }
 
   if not search.is_finished() { return :paused }
-  proof empty_job_has_nothing(puzzle, search.position, height)
   search.back_up_to(0)
-  proof empty_job_has_nothing(puzzle, search.position, height)
   :finished
 }
