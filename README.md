@@ -115,9 +115,7 @@ under 2 seconds on four cores.
 - **A job whose path is now rejected resumes without an error.** It stops above that choice, and drops
   the work under it.
 - **Run each job once, from the same start.** A position that was saved before a split still has the
-  work that was given away. A job holds nothing of the state, so `resume` can't notice a different
-  start that lists the job's choices, even if it lists more. It accepts that start, needs no
-  fingerprint of it, and tries the extra choices only inside the job's branches, not along its path.
+  work that was given away. A job holds nothing of the state, not even a fingerprint.
 - **An estimate is right on average,** but is usually too low if most of the work is in a few rare
   branches. If a path may never end, pass `horizon:` to count only that many choices deep.
 - **An estimate undoes the search's path and applies it again,** as `stop` and `resume` would.
@@ -186,14 +184,12 @@ fn main() {
 | `is_done()` | Whether all the work has been reported. There may still be solutions to take. |
 | `estimate(start, probes, edit rng)` | Guesses the `steps` and `solutions` in the work that's waiting or on loan, with that many probes for each job. It takes a `horizon:` too. |
 
-- **Workers are trusted not to forge reports.** The pool never sees a state, so it can't tell a report
-  that's made up, or is from another problem with the same loan, from a true one.
 - **Pools, loans and reports can be written as JSON or bytes** if your choices and solutions can.
   Those that an earlier version saved still open, but it can't read this version's bytes.
 - **For branch and bound,** give each turn's start the best bound so far. It drops work as in a resume,
   and solutions that were already accepted stay. Take that bound from the accepted reports as you make
-  the loan, and go back to the saved one at a restart. A bound from a report that's lost can reject the
-  very solution that set it. A loan keeps its bound, so to give it a later one, recall it and lend again.
+  the loan, and go back to the saved one at a restart. A loan keeps that bound, so to give its job a
+  later one, recall it and lend again.
 - **To keep many workers busy, lend after each report,** since a job is only split when no other waits.
 - **Before its first step, each turn pays for a resume.** It applies the job's path, has the start and
   each state on that path list all of their choices, and makes one pass over each list to check the
@@ -249,9 +245,26 @@ the slow report is refused
 the new one is accepted
 ```
 
-The solutions that you took after the save will come again. **If you give no number, or reuse one, the
-pool can lose the best solution,** with no warning, since it may accept a report from an abandoned run
-whose loan has the same number and job. Under a fixed bound, that does no harm.
+The solutions that you took after the save will come again.
+
+## Limits
+None of these gives a warning.
+- **If you restart with no number, or reuse one, a pool can lose the best solution.** It may accept a
+  report from an abandoned run whose loan has the same number and job. Under a fixed bound, that does no
+  harm.
+- **So can a bound from a report that wasn't accepted.** If that report is lost, its bound rejects the
+  very solution that set it, and the pool may end with none.
+- **A start that lists more choices gives the answers of neither problem.** A resume or a turn accepts
+  any start that lists the job's choices. It tries the extra ones only inside the job's branches, and
+  not along its path.
+- **A damaged save, or another problem's report, may be accepted.** A pool never sees a state, so it
+  can't notice a save in which a job was changed, repeated or left out. Nor can it tell a true report
+  from one that's made up, or is from another problem with the same loan.
+- **Short turns under a state that lists many choices still take quadratic time,** since each one lists
+  them all again. A million choices take about 2 seconds in turns of 1,000 steps, so ten million would
+  take minutes. Use longer turns.
+- **So does an edit after each solution of a deep search,** since the whole path is applied again. With
+  a solution at each level, 10,000 levels take 0.06 seconds, and 100,000 take 6.
 
 ## What's proved
 These are proved in proved.stet, of the calls that you make, for any budget and any depth.
@@ -328,8 +341,7 @@ that the package makes are proved not to. A negative budget, or fewer than one p
 A pool is refused when read if it has two loans with one number, a loan that it hasn't made, an empty or
 contradictory job, anything before the start, more solutions than steps, solutions held back in arrival
 order, or a restart number on a job that's waiting or in a pool that has none. Loans and reports are
-checked likewise, and those that the package makes are proved to pass. A save in which a job was
-repeated or left out isn't noticed, since only the state could tell.
+checked likewise, and those that the package makes are proved to pass.
 
 ## What's only tested
 - That whole runs end, yield solutions in a recursive search's order, and take the same steps however
