@@ -33,7 +33,7 @@
     gives me a best solution, however reports are lost, late or repeated.
 18. A job that's given away takes memory in proportion to its own size.
 19. For a state that lists its choices in a fixed order, a turn or a resume costs only a few times as
-    much as copying its job and listing the choices along its path, before its first step.
+    much as copying its job, applying its path and listing the choices along it, before its first step.
 
 What rules 6, 7, 10 and 14 say of order is for states that list their choices in a fixed order. Other
 states still get every solution once.
