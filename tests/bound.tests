@@ -1,35 +1,12 @@
 // Branch and bound, where what's rejected changes during the search.
 import backtrack { Problem, Search, unlimited }
 import random
-
-// Pays an amount in fewer than `best` coins.
-data Purse { coins: List<Int>, owed: Int, paid: Int = 0, best: Int = 99 }
-
-Purse is Problem {
-  fn list_choices(self, edit choices: List<Int>) {
-    choices.extend(@coins.filter(coin => coin <= @owed))
-  }
-
-  fn allows(self, _choice: Int) -> Bool { @paid + 1 < @best }
-
-  fn apply(edit self, choice: Int) {
-    if @paid + 1 >= @best { panic("a rejected branch was entered") }
-    @owed -= choice
-    @paid += 1
-  }
-
-  fn undo(edit self, choice: Int) {
-    @owed += choice
-    @paid -= 1
-  }
-
-  fn is_solution(self) -> Bool { @owed == 0 }
-}
+import ./purse { Purse, allow_only_fewer }
 
 test "a tighter bound rejects choices that were already listed" {
   var search = Search.new(Purse { coins: [4, 3, 1], owed: 6 }), payments = List<List<Int>>()
   while search.next(unlimited) is :found {
-    search.edit_state(purse => purse.best = purse.paid)
+    search.edit_state(allow_only_fewer)
     payments.push(search.path())
   }
 
@@ -39,7 +16,7 @@ test "a tighter bound rejects choices that were already listed" {
 test "an estimate doesn't enter the search's own path again once a bound rejects it" (seed: Int) {
   var search = Search.new(Purse { coins: [4, 3, 1], owed: 6 }), rng = random.new(seed)
   expect search.next(unlimited) == :found and search.path() == [4, 1, 1]
-  search.edit_state(purse => purse.best = purse.paid)
+  search.edit_state(allow_only_fewer)
   _ = search.estimate(20, edit rng)
   expect search.path() == [4, 1] and search.state.owed == 1
   expect search.next(unlimited) == :found and search.path() == [3, 3]
@@ -78,7 +55,7 @@ test "it agrees with a recursive branch and bound, however often it's resumed" (
   while not search.is_finished() {
     if search.next(budget) is :found {
       payments.push(search.path())
-      search.edit_state(purse => purse.best = purse.paid)
+      search.edit_state(allow_only_fewer)
     }
 
     job = search.position

@@ -1,4 +1,5 @@
 import backtrack { NotOnLoan, Problem, Search, unlimited }
+import ./purse { Purse, allow_only_fewer }
 import ./words {
   PathPool, Word, branches, finish, four_words, lend, new_pool, numbers_out, take_all, turn,
   two_bits,
@@ -132,30 +133,11 @@ test "solutions that were accepted stay, though a later bound rejects them" {
   expect take_all(edit pool) == [[0, 1], [1, 0], [1, 1]]
 }
 
-// Pays an amount in fewer than `best` coins.
-data Purse { owed: Int, best: Int, paid: Int = 0 }
-
-Purse is Problem {
-  fn list_choices(self, edit choices: List<Int>) {
-    choices.extend([4, 3, 1].filter(coin => coin <= @owed))
-  }
-
-  fn allows(self, _coin: Int) -> Bool { @paid + 1 < @best }
-  fn apply(edit self, coin: Int) { (@owed, @paid) = (@owed - coin, @paid + 1) }
-  fn undo(edit self, coin: Int) { (@owed, @paid) = (@owed + coin, @paid - 1) }
-  fn is_solution(self) -> Bool { @owed == 0 }
-}
-
 test "branch and bound carries its best from turn to turn" {
-  var start = Purse { owed: 6, best: 99 }, steps = List<Int>()
+  var start = Purse { coins: [4, 3, 1], owed: 6 }, steps = List<Int>()
   var pool = PathPool.new(Search.new(start).position, :search)
   while pool.lend() is :loan(loan) {
-    report = loan.take_turn_with_edit(
-      start,
-      unlimited,
-      (_, path) => copy path,
-      purse => purse.best = purse.paid,
-    )
+    report = loan.take_turn_with_edit(start, unlimited, (_, path) => copy path, allow_only_fewer)
     if report.solutions.last() is some(payment) { start.best = payment.size }
     steps.push(report.steps)
     pool.accept(report)

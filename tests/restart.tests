@@ -1,9 +1,10 @@
 // A pool that's restarted from a save, while reports from the runs that were abandoned still
 // arrive.
-import backtrack { Budget, Loan, NotOnLoan, Problem, Search, unlimited }
+import backtrack { Budget, Loan, NotOnLoan, Search, unlimited }
 import bytes
 import json
 import random
+import ./purse { Purse, allow_only_fewer }
 import ./words { PathPool, PathReport, four_words, lend, new_pool, take_all, turn }
 
 type Format = json | bytes
@@ -41,20 +42,6 @@ fn expect_refused(edit pool: PathPool, report: PathReport) {
   expect pool == before
 }
 
-// Pays an amount in fewer than `best` coins.
-data Purse { coins: List<Int>, owed: Int, paid: Int = 0, best: Int = 99 }
-
-Purse is Problem {
-  fn list_choices(self, edit choices: List<Int>) {
-    choices.extend(@coins.filter(coin => coin <= @owed))
-  }
-
-  fn allows(self, _coin: Int) -> Bool { @paid + 1 < @best }
-  fn apply(edit self, coin: Int) { (@owed, @paid) = (@owed - coin, @paid + 1) }
-  fn undo(edit self, coin: Int) { (@owed, @paid) = (@owed + coin, @paid - 1) }
-  fn is_solution(self) -> Bool { @owed == 0 }
-}
-
 // Branch and bound as README.md has it. The start holds the bound from the accepted reports, and is
 // saved with the pool. Everything that's saved or sent goes through `format`.
 data Till { pool: PathPool, start: Purse, format: Format }
@@ -67,7 +54,7 @@ fn Till.new(take start: Purse, format: Format) -> Till {
 fn Till.try_to_lend(edit self, budget: Budget) -> PathReport? {
   :loan(loan) = @pool.lend() else return none
   report = sent_loan(loan, @format)
-    .take_turn_with_edit(@start, budget, (_, path) => copy path, purse => purse.best = purse.paid)
+    .take_turn_with_edit(@start, budget, (_, path) => copy path, allow_only_fewer)
   sent_report(report, @format)
 }
 

@@ -100,26 +100,26 @@ test "a skip counts the choices that would be rejected" {
   expect search.skip() == 3
 }
 
-const weights: List<Int> = [5, 4, 3, 2]
-
-// Picks weights in falling order. A total of 7 or more is a solution.
-data Scale { picked: List<Int> = [] }
+// Picks weights in falling order, to reach a total of 7 or more that's less than `best`.
+data Scale { weights: List<Int>, picked: List<Int> = [], best: Int = 99 }
 
 Scale is Problem {
   fn list_choices(self, edit choices: List<Int>) {
-    choices.extend(weights.filter(weight => @picked.all(earlier => weight < earlier)))
+    choices.extend(@weights.filter(weight => @picked.all(earlier => weight < earlier)))
   }
 
+  fn allows(self, weight: Int) -> Bool { @picked.sum() + weight < @best }
   fn apply(edit self, weight: Int) { @picked.push(weight) }
   fn undo(edit self, _weight: Int) { _ = @picked.pop() }
   fn is_solution(self) -> Bool { @picked.sum() >= 7 }
 }
 
 test "skipping after each solution gives just those that extend no other" {
-  var whole = Search.new(Scale {})
+  start = Scale { weights: [5, 4, 3, 2] }
+  var whole = Search.new(start)
   expect rest(edit whole).size == 9 and whole.steps == 16
 
-  var search = Search.new(Scale {}), found = List<List<Int>>(), dropped = List<Int>()
+  var search = Search.new(start), found = List<List<Int>>(), dropped = List<Int>()
   while search.next(unlimited) is :found {
     dropped.push(search.skip())
     found.push(search.path())
@@ -245,22 +245,8 @@ test "a skip on a job that was given away drops its branches, wherever its giver
   expect search.skip() == 0 and branches(search.position) == [[1]]
 }
 
-// Picks among 5, 4 and 2, in that order, to reach 7 with less than `best`.
-data Lightest { picked: List<Int> = [], best: Int = 99 }
-
-Lightest is Problem {
-  fn list_choices(self, edit choices: List<Int>) {
-    choices.extend([5, 4, 2].filter(weight => @picked.all(earlier => weight < earlier)))
-  }
-
-  fn allows(self, weight: Int) -> Bool { @picked.sum() + weight < @best }
-  fn apply(edit self, weight: Int) { @picked.push(weight) }
-  fn undo(edit self, _weight: Int) { _ = @picked.pop() }
-  fn is_solution(self) -> Bool { @picked.sum() >= 7 }
-}
-
 test "an estimate or a resume before each skip doesn't lose the best answer" {
-  var search = Search.new(Lightest {}), totals = List<Int>()
+  var search = Search.new(Scale { weights: [5, 4, 2] }), totals = List<Int>()
   while search.next(unlimited) is :found {
     totals.push(search.path().sum())
     search.edit_state(scale => scale.best = scale.picked.sum())
