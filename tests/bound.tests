@@ -2,6 +2,7 @@
 import backtrack { Problem, Search, unlimited }
 import random
 import ./purse { Purse, allow_only_fewer }
+import ./words { Ban, Stroke, Word, ban, strokes }
 
 test "a tighter bound rejects choices that were already listed" {
   var search = Search.new(Purse { coins: [4, 3, 1], owed: 6 }), payments = List<List<Int>>()
@@ -67,47 +68,11 @@ test "it agrees with a recursive branch and bound, however often it's resumed" (
   expect payments == expected
 }
 
-// A word is also written outside its state, where a test can see each `apply` and `undo`.
-port Slate {
-  mark(stroke: Stroke)
-}
-
-type Stroke = write(Int) | erase(Int)
-
-fn strokes() -> List<Stroke> { Slate.mark.calls.map(call => call.args.stroke) }
-
-data Ban { place: Int, bit: Int }
-data Word { length: Int, bits: List<Int> = [], bans: List<Ban> = [] }
-
-Word is Problem {
-  fn list_choices(self, edit choices: List<Int>) {
-    if @bits.size < @length { choices.extend([0, 1]) }
-  }
-
-  fn allows(self, bit: Int) -> Bool { not @bans.has(Ban { place: @bits.size, bit }) }
-
-  fn apply(edit self, bit: Int) {
-    @bits.push(bit)
-    Slate.mark(:write(bit))
-  }
-
-  fn undo(edit self, bit: Int) {
-    _ = @bits.pop()
-    Slate.mark(:erase(bit))
-  }
-
-  fn is_solution(self) -> Bool { @bits.size == @length }
-}
-
 fn found_first(length: Int) -> Search<Word> {
   var search = Search.new(Word { length })
   expect search.next(unlimited) == :found and search.steps == length + 1
   expect search.path() == List.filled(length, 0)
   search
-}
-
-fn ban(edit search: Search<Word>, place: Int, bit: Int) {
-  search.edit_state(word => word.bans.push(Ban { place, bit }))
 }
 
 type Interlude = nothing | resume | estimate

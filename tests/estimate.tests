@@ -1,7 +1,7 @@
 import backtrack { Estimate, Pool, Problem, Search, WrongState, unlimited }
 import random
 import ./maze { Maze, Shape, finish, plain_search }
-import ./words { PathPool, Word, lend, new_pool, turn, two_bits }
+import ./words { PathPool, Word, lend, new_pool, no_zero_at, turn, two_bits }
 
 // Codes of a given length, in which no digit follows itself. Every allowed branch at one depth has
 // the same size, so there's no luck in a probe.
@@ -170,7 +170,7 @@ test "a pool's estimate heeds a bound and a horizon, and refuses a wrong start" 
   start = Word { length: 3 }
   var pool = new_pool(start), rng = random.new(seed)
   pool.accept(turn(lend(edit pool), 3, start))
-  expect pool.estimate(Word { length: 3, no_zero_at: 1 }, 1, edit rng)
+  expect pool.estimate(Word { length: 3, bans: no_zero_at(1) }, 1, edit rng)
     == Estimate { steps: 8.0, solutions: 4.0 }
   expect pool.estimate(start, 1, edit rng, horizon: 2) == Estimate { steps: 4.0, solutions: 0.0 }
   expect pool.estimate(two_bits, 1, edit rng) fails WrongState { depth: 2 }

@@ -4,29 +4,7 @@ import bytes
 import json
 import random
 import ./maze { Answer, Maze, Shape }
-import ./words { PathPool, Word, branches, take_all, two_bits }
-
-// Each word on the way is a solution. It records what it undoes.
-data EveryWord { word: Word = two_bits, undone: List<Int> = [] }
-
-EveryWord is Problem {
-  fn list_choices(self, edit choices: List<Int>) { @word.list_choices(edit choices) }
-  fn allows(self, bit: Int) -> Bool { @word.allows(bit) }
-  fn apply(edit self, bit: Int) { @word.apply(bit) }
-
-  fn undo(edit self, bit: Int) {
-    @word.undo(bit)
-    @undone.push(bit)
-  }
-
-  fn is_solution(self) -> Bool { true }
-}
-
-fn every_word_up_to(path: [Int]) -> Search<EveryWord> {
-  var search = Search.new(EveryWord {})
-  while search.path() != path { expect search.next(unlimited) == :found }
-  search
-}
+import ./words { PathPool, Word, ban, branches, every_word, search_up_to, strokes, take_all }
 
 fn rest<P: Owned + Problem of Int>(edit search: Search<P>) -> List<List<Int>> {
   var paths = List<List<Int>>()
@@ -35,28 +13,28 @@ fn rest<P: Owned + Problem of Int>(edit search: Search<P>) -> List<List<Int>> {
 }
 
 test "a skip drops a solution's extensions, and leaves the solution to be read" {
-  var search = every_word_up_to([0])
+  var search = search_up_to(every_word, [0])
   expect search.skip() == 2
-  expect search.path() == [0] and search.state.word.bits == [0] and search.steps == 2
-  expect search.state.undone.is_empty()
+  expect search.path() == [0] and search.state.bits == [0] and search.steps == 2
+  expect strokes() == [:write(0)]
   expect search.skip() == 0
   expect rest(edit search) == [[1], [1, 0], [1, 1]] and search.steps == 5
 }
 
 test "a skip at a dead end drops nothing, and one of the last branches finishes the search" {
-  var search = every_word_up_to([0, 0])
+  var search = search_up_to(every_word, [0, 0])
   expect search.skip() == 0
   expect search.next(unlimited) == :found and search.path() == [0, 1]
   expect search.next(unlimited) == :found and search.path() == [1]
-  undone = search.state.undone
+  before = strokes()
   expect search.skip() == 2 and search.is_finished() and search.steps == 5
-  expect search.state.undone == undone
-  expect search.next(unlimited) == :finished and search.state.undone == undone + [1]
+  expect strokes() == before
+  expect search.next(unlimited) == :finished and strokes() == before + [:erase(1)]
   expect search.skip() == 0 and search.steps == 5
 }
 
 test "after a skip before the first step, the start is still looked at" {
-  var search = Search.new(EveryWord {})
+  var search = Search.new(every_word)
   expect search.skip() == 2 and not search.is_finished()
   expect rest(edit search) == [[]] and search.steps == 1
 }
@@ -130,30 +108,30 @@ test "skipping after each solution gives just those that extend no other" {
 }
 
 test "the dropped work isn't in a saved position, whether it's resumed or pooled" {
-  var search = every_word_up_to([0])
+  var search = search_up_to(every_word, [0])
   expect search.skip() == 2 and search.skip() == 0
   job = json.decode<Job<Int>>(json.encode(search.position))
 
-  var resumed = Search.resume(EveryWord {}, job)
+  var resumed = Search.resume(every_word, job)
   expect rest(edit resumed) == [[1], [1, 0], [1, 1]] and resumed.steps == 3
 
   var pool = PathPool.new(job, :search)
   while pool.lend() is :loan(loan) {
-    pool.accept(loan.take_turn(EveryWord {}, unlimited, (_, path) => copy path))
+    pool.accept(loan.take_turn(every_word, unlimited, (_, path) => copy path))
   }
 
   expect take_all(edit pool) == [[1], [1, 0], [1, 1]] and pool.steps == 3
 }
 
 test "an estimate doesn't count the dropped work" (seed: Int) {
-  var search = every_word_up_to([0]), rng = random.new(seed)
+  var search = search_up_to(every_word, [0]), rng = random.new(seed)
   expect search.skip() == 2
   estimate = search.estimate(4, edit rng)
   expect estimate.steps == 3.0 and estimate.solutions == 3.0
 }
 
 test "a skip neither drops nor counts the branches that were given away" {
-  var search = every_word_up_to([1])
+  var search = search_up_to(every_word, [1])
   job = search.split() else panic("it didn't split")
   expect search.skip() == 1 and search.is_finished()
   expect branches(job) == [[1, 1]]
@@ -162,14 +140,14 @@ test "a skip neither drops nor counts the branches that were given away" {
 test "a skip stays under a choice that an edit has rejected, and the next call still leaves it" {
   var search = Search.new(Word { length: 3 })
   expect search.next(3) == :paused
-  search.edit_state(word => word.no_zero_at = 0)
+  ban(edit search, 0, 0)
   expect search.skip() == 2 and search.path() == [0, 0] and search.state.bits == [0, 0]
   expect rest(edit search) == [[1, 0, 0], [1, 0, 1], [1, 1, 0], [1, 1, 1]]
 }
 
 test "once `next` has left a rejected choice, a skip is of its new place" {
-  var search = every_word_up_to([0, 0])
-  search.edit_state(state => state.word.no_zero_at = 1)
+  var search = search_up_to(every_word, [0, 0])
+  ban(edit search, 1, 0)
   _ = search.next(0)
   expect search.path() == [0] and search.skip() == 1
   expect rest(edit search) == [[1], [1, 1]]
@@ -201,9 +179,9 @@ fn interrupt<P: Owned + Copy + Problem of Int>(
   steps - search.steps
 }
 
-fn rejected_at_zero() -> Search<EveryWord> {
-  var search = every_word_up_to([0])
-  search.edit_state(state => state.word.no_zero_at = 0)
+fn rejected_at_zero() -> Search<Word> {
+  var search = search_up_to(every_word, [0])
+  ban(edit search, 0, 0)
   search
 }
 
@@ -230,7 +208,7 @@ test "asking for solutions with no budget moves the place that a skip means" {
 }
 
 test "an estimate or a resume that leaves nothing doesn't change what a skip drops" {
-  var search = every_word_up_to([0])
+  var search = search_up_to(every_word, [0])
   _ = interrupt(edit search, each(:estimate, :resume, :resume_from_bytes))
   expect search.skip() == 2
 }

@@ -1,5 +1,5 @@
 import backtrack { Problem, WrongState, unlimited }
-import ./words { Word, branches, lend, new_pool, numbers_out, turn, two_bits }
+import ./words { Word, branches, lend, new_pool, no_zero_at, numbers_out, strokes, turn, two_bits }
 
 test "a turn reports its solutions, its steps and the work that's left" {
   var pool = new_pool()
@@ -23,7 +23,7 @@ test "a turn records what it's asked to, from the state and the path" {
 
 test "a start's tighter bound drops work, as in a resume" {
   var pool = new_pool(Word { length: 3 })
-  report = turn(lend(edit pool), start: Word { length: 3, no_zero_at: 1 })
+  report = turn(lend(edit pool), start: Word { length: 3, bans: no_zero_at(1) })
   expect report.solutions == [[0, 1, 0], [0, 1, 1]] and report.steps == 6
 }
 
@@ -31,44 +31,27 @@ test "an edit after a turn's last step still drops the work that it rejects" {
   start = Word { length: 3 }
   var pool = new_pool(start)
   report = lend(edit pool)
-    .take_turn_with_edit(start, 4, (word, _) => word.no_zero_at, word => word.no_zero_at = 1)
-  expect report.solutions == [none] and report.steps == 4 and branches(report.rest) == [[0, 1]]
+    .take_turn_with_edit(start, 4, (word, _) => word.bans.size, word => word.bans = no_zero_at(1))
+  expect report.solutions == [0] and report.steps == 4 and branches(report.rest) == [[0, 1]]
 }
-
-// A word that's written outside its state, where a test can see each `apply` and `undo`.
-port Slate {
-  mark(stroke: Stroke)
-}
-
-type Stroke = write(Int) | erase(Int)
-
-fn strokes() -> List<Stroke> { Slate.mark.calls.map(call => call.args.stroke) }
 
 // It can't be copied, and a turn doesn't need it to be.
-unique type Chalked { word: Word, bits: List<Int> = [0, 1] }
+unique type UniqueWord { word: Word, bits: List<Int> = [0, 1] }
 
-Chalked is Problem {
+UniqueWord is Problem {
   fn list_choices(self, edit choices: List<Int>) {
     if not @word.is_solution() { choices.extend(@bits) }
   }
 
-  fn apply(edit self, bit: Int) {
-    @word.apply(bit)
-    Slate.mark(:write(bit))
-  }
-
-  fn undo(edit self, bit: Int) {
-    @word.undo(bit)
-    Slate.mark(:erase(bit))
-  }
-
+  fn apply(edit self, bit: Int) { @word.apply(bit) }
+  fn undo(edit self, bit: Int) { @word.undo(bit) }
   fn is_solution(self) -> Bool { @word.is_solution() }
 }
 
 test "a turn keeps to its budget, and undoes its choices in reverse order before it ends" {
   var pool = new_pool(Word { length: 3 })
   loan = lend(edit pool)
-  start = Chalked { word: Word { length: 3 } }
+  start = UniqueWord { word: Word { length: 3 } }
   budget = each(0..=9)
   report = if each(false, true) {
     loan.take_turn(start, budget, (_, _) => true)
@@ -90,7 +73,7 @@ test "a turn keeps to its budget, and undoes its choices in reverse order before
 
 test "a turn with no edit applies each choice once" {
   var pool = new_pool()
-  _ = lend(edit pool).take_turn(Chalked { word: two_bits }, unlimited, (_, _) => true)
+  _ = lend(edit pool).take_turn(UniqueWord { word: two_bits }, unlimited, (_, _) => true)
   expect strokes() == [:write(0), :write(0), :erase(0), :write(1), :erase(1), :erase(0)]
 }
 
@@ -98,7 +81,7 @@ test "a wrong start is refused, and the loan stays out" {
   var pool = new_pool()
   _ = lend(edit pool)
   loan = lend(edit pool)
-  start = Chalked { word: two_bits, bits: [0] }
+  start = UniqueWord { word: two_bits, bits: [0] }
   if each(false, true) {
     expect loan.take_turn(start, unlimited, (_, _) => true) fails WrongState { depth: 0 }
   } else {
