@@ -1,39 +1,15 @@
 // A pool that's restarted from a save, while reports from the runs that were abandoned still
 // arrive.
-import backtrack { Budget, Loan, NotOnLoan, Search, unlimited }
-import bytes
-import json
+import backtrack { Budget, NotOnLoan, Search, unlimited }
 import random
+import ./formats { Format, reread }
 import ./purse { Purse, allow_only_fewer }
 import ./words { PathPool, PathReport, four_words, lend, new_pool, take_all, turn }
-
-type Format = json | bytes
 
 fn restart(save: PathPool, number: Int, format: Format) -> PathPool {
   var pool = reread(save, format)
   pool.restart(number)
   pool
-}
-
-fn reread(save: PathPool, format: Format) -> PathPool {
-  match format {
-    :json => json.decode<PathPool>(json.encode(save))
-    :bytes => bytes.try_decode<PathPool>(bytes.encode(save)) else panic("it wasn't read")
-  }
-}
-
-fn sent_loan(loan: Loan<Int>, format: Format) -> Loan<Int> {
-  match format {
-    :json => json.decode<Loan<Int>>(json.encode(loan))
-    :bytes => bytes.try_decode<Loan<Int>>(bytes.encode(loan)) else panic("it wasn't read")
-  }
-}
-
-fn sent_report(report: PathReport, format: Format) -> PathReport {
-  match format {
-    :json => json.decode<PathReport>(json.encode(report))
-    :bytes => bytes.try_decode<PathReport>(bytes.encode(report)) else panic("it wasn't read")
-  }
 }
 
 fn expect_refused(edit pool: PathPool, report: PathReport) {
@@ -53,9 +29,9 @@ fn Till.new(take start: Purse, format: Format) -> Till {
 // Makes a loan, and returns the report that its worker will send.
 fn Till.try_to_lend(edit self, budget: Budget) -> PathReport? {
   :loan(loan) = @pool.lend() else return none
-  report = sent_loan(loan, @format)
+  report = reread(loan, @format)
     .take_turn_with_edit(@start, budget, (_, path) => copy path, allow_only_fewer)
-  sent_report(report, @format)
+  reread(report, @format)
 }
 
 fn Till.lend(edit self, budget: Budget = unlimited) -> PathReport {
@@ -135,7 +111,7 @@ test "a restarted pool accepts reports on the loans in its save, and on no later
   pool = restart(first_save, 7, format)
   pool.accept(second)
   pool.recall(1)
-  third = sent_report(turn(sent_loan(lend(edit pool), format)), format)
+  third = reread(turn(reread(lend(edit pool), format)), format)
   expect third.loan.number == 3
 
   var from_second = restart(pool, 8, format)

@@ -1,8 +1,9 @@
 import backtrack { Branch, Job, Problem, Search, WrongState, unlimited }
-import bytes { Bytes }
+import bytes
 import codec
-import json { Json }
+import json
 import random
+import ./formats { ForgedJob }
 import ./maze { Maze, Shape, finish, plain_search }
 
 test "a search that's saved and resumed every few steps loses and repeats nothing" (
@@ -194,18 +195,12 @@ test "a wrong choice is refused at any depth, on the path or off it" {
     else => untried.push(Branch { depth, choice: path[depth] })
   }
 
-  job = json.decode<Job<Int>>(json.encode(Forged { is_start_due: false, path, untried }))
+  job = json.decode<Job<Int>>(json.encode(ForgedJob { is_start_due: false, path, untried }))
   expect Search.resume(Climber { top: 100 }, job) fails WrongState { depth: wrong }
     and wrong == depth
   expect Ladder.move.calls.map(call => call.args.rungs)
     == path[..depth] + path[..depth].reversed().map(rung => -rung)
 }
-
-// Has a job's saved form, and none of its rules.
-data Forged { is_start_due: Bool, path: List<Int>, untried: List<Branch<Int>> }
-
-Forged is Json
-Forged is Bytes
 
 test "a job is read, as JSON or as bytes, just if it doesn't contradict itself" (
   is_start_due: Bool,
@@ -219,7 +214,7 @@ test "a job is read, as JSON or as bytes, just if it doesn't contradict itself" 
     and untried.all(branch => branch.depth <= path.size)
     and (path.is_empty() or not is_start_due)
 
-  forged = Forged { is_start_due, path, untried }
+  forged = ForgedJob { is_start_due, path, untried }
   from_json = json.try_decode<Job<Int>>(json.encode(forged))
   expect (from_json is not none) == is_valid
   expect bytes.try_decode<Job<Int>>(bytes.encode(forged)) == from_json

@@ -1,20 +1,12 @@
 // Pools, loans and reports as JSON and bytes.
-import backtrack { Branch, Loan, NotOnLoan, Pool, Search, SolutionOrder }
+import backtrack { Loan, NotOnLoan, Pool, Search, SolutionOrder }
 import bytes { Bytes }
 import codec
 import json { Json }
+import ./formats { ForgedJob, Format, reread }
 import ./words {
   PathPool, PathReport, Word, branches, finish, four_words, lend, new_pool, numbers_out, take_all,
   turn, two_bits,
-}
-
-type Format = json | bytes
-
-fn reread(pool: PathPool, format: Format) -> PathPool {
-  match format {
-    :json => json.decode<PathPool>(json.encode(pool))
-    :bytes => bytes.try_decode<PathPool>(bytes.encode(pool)) else panic("it wasn't read")
-  }
 }
 
 test "a saved pool has its total and its untaken solutions" {
@@ -144,7 +136,6 @@ data ForgedPool is Json, Bytes {
 }
 
 data ForgedPiece { job: ForgedJob, loan_number: Int?, restart_number: Int?, held: List<List<Int>> }
-data ForgedJob { is_start_due: Bool, path: List<Int>, untried: List<Branch<Int>> }
 
 test "a pool that contradicts itself can't be read, as JSON or as bytes" {
   var forged = json.decode<ForgedPool>(saved_pool)
