@@ -24,8 +24,8 @@ fn Shape.room(self, path: [Int]) -> Room {
 }
 
 // It panics if it's misused, so every test that uses one also tests the order of undoing, and that
-// rejected branches aren't entered.
-pub data Maze { shape: Shape, trail: List<Int> = [] }
+// rejected branches aren't entered. Its bound is the paths that it has `sealed`.
+pub data Maze { shape: Shape, trail: List<Int> = [], sealed: Set<List<Int>> = Set() }
 
 pub Maze is Problem {
   fn list_choices(self, edit choices: List<Int>) {
@@ -33,13 +33,15 @@ pub Maze is Problem {
     choices.extend(@shape.room(@trail).doors)
   }
 
-  fn allows(self, choice: Int) -> Bool { not @shape.room(@trail).locked.has(choice) }
+  fn allows(self, choice: Int) -> Bool {
+    not @shape.room(@trail).locked.has(choice) and not @sealed.has(@trail + [choice])
+  }
 
   fn apply(edit self, choice: Int) {
     room = @shape.room(@trail)
     if not room.doors.has(choice) { panic("a choice that wasn't listed was applied") }
-    if room.locked.has(choice) { panic("a rejected branch was entered") }
     @trail.push(choice)
+    if room.locked.has(choice) or @sealed.has(@trail) { panic("a rejected branch was entered") }
   }
 
   fn undo(edit self, choice: Int) {

@@ -32,19 +32,15 @@ FakeThread is Thread {
   }
 }
 
-// Its bound is the paths that it has `sealed`.
-data Explorer { maze: Maze, marks: List<Int> = [], sealed: Set<List<Int>> = Set() }
+// A maze that unwinds the thread as it goes.
+data Explorer { maze: Maze, marks: List<Int> = [] }
 
 Explorer is Problem {
   fn list_choices(self, edit choices: List<Int>) { @maze.list_choices(edit choices) }
-
-  fn allows(self, door: Int) -> Bool {
-    @maze.allows(door) and not @sealed.has(@maze.trail + [door])
-  }
+  fn allows(self, door: Int) -> Bool { @maze.allows(door) }
 
   fn apply(edit self, door: Int) {
     @maze.apply(door)
-    if @sealed.has(@maze.trail) { panic("a rejected branch was entered") }
     @marks.push(Thread.unwind(door))
   }
 
@@ -122,7 +118,7 @@ test "an estimate leaves the same choices in force, even outside the state" (
 type Action = run(u8) | estimate(u8, u8) | seal(u8) | seal_next | split | resume | skip
 
 fn seal(edit search: Search<Explorer>, path: List<Int>) {
-  search.edit_state(explorer => { _ = explorer.sealed.add(path) })
+  search.edit_state(explorer => { _ = explorer.maze.sealed.add(path) })
 }
 
 fn is_under(place: [Int], path: [Int]) -> Bool {
@@ -172,7 +168,7 @@ test "whatever is called, just the path is in force, and only rejected or skippe
   all = plain_search(shape).solutions
   expect found == all.filter(path => found.has(path))
   for lost in all.filter(path => not found.has(path)) {
-    expect end.sealed.any(path => not path.is_empty() and lost.first_items(path.size) == path)
+    expect end.maze.sealed.any(path => not path.is_empty() and lost.first_items(path.size) == path)
       or skipped.any(path => is_under(lost, path))
   }
 }

@@ -235,21 +235,6 @@ test "an estimate or a resume before each skip doesn't lose the best answer" {
   expect totals == [9, 7]
 }
 
-// Its bound is the paths that it has `sealed`.
-data SealedMaze { maze: Maze, sealed: Set<List<Int>> = Set() }
-
-SealedMaze is Problem {
-  fn list_choices(self, edit choices: List<Int>) { @maze.list_choices(edit choices) }
-
-  fn allows(self, door: Int) -> Bool {
-    @maze.allows(door) and not @sealed.has(@maze.trail + [door])
-  }
-
-  fn apply(edit self, door: Int) { @maze.apply(door) }
-  fn undo(edit self, door: Int) { @maze.undo(door) }
-  fn is_solution(self) -> Bool { @maze.is_solution() }
-}
-
 // `seal` rejects a choice on the way to the place where the search last stopped.
 type Request = run(u8) | seal(u8) | skip
 
@@ -258,9 +243,9 @@ type Request = run(u8) | seal(u8) | skip
 fn answer_to<E>(
   shape: Shape,
   requests: [Request],
-  between: fn(edit Search<SealedMaze>) -> Int fails E,
+  between: fn(edit Search<Maze>) -> Int fails E,
 ) -> Answer fails E {
-  var search = Search.new(SealedMaze { maze: Maze { shape } }), answer = Answer {}
+  var search = Search.new(Maze { shape }), answer = Answer {}
   var stopped_at = List<Int>()
   for request in requests {
     answer.steps += between(edit search)
@@ -269,8 +254,8 @@ fn answer_to<E>(
         search.run(Int(budget) % 9, (_, path) => answer.solutions.push(path))
         stopped_at = search.path()
       }
-      :seal(depth) => search.edit_state(state => {
-        _ = state.sealed.add(stopped_at.first_items(1 + Int(depth) % 6))
+      :seal(depth) => search.edit_state(maze => {
+        _ = maze.sealed.add(stopped_at.first_items(1 + Int(depth) % 6))
       })
       :skip => _ = search.skip()
     }
