@@ -2,6 +2,7 @@
 import backtrack { Problem, Search, unlimited }
 import random
 import ./purse { Purse, allow_only_fewer }
+import ./searches { all_but_split, finish, interrupt }
 import ./words { Ban, Stroke, Word, ban, strokes }
 
 test "a tighter bound rejects choices that were already listed" {
@@ -75,35 +76,19 @@ fn found_first(length: Int) -> Search<Word> {
   search
 }
 
-type Interlude = nothing | resume | estimate
-
-fn after(interlude: Interlude, take start: Search<Word>) -> Search<Word> {
-  var search = start, rng = random.new(1)
-  job = search.position
-  if interlude is :resume { return Search.resume(search.stop(), job) }
-  if interlude is :estimate { _ = search.estimate(3, edit rng) }
-  search
-}
-
-// The solutions that are left, and the steps that it takes to finish.
-fn rest(take start: Search<Word>) -> (List<List<Int>>, Int) {
-  var search = start, words = List<List<Int>>()
-  before = search.steps
-  search.run(unlimited, (_, path) => words.push(path))
-  (words, search.steps - before)
-}
-
 test "nothing more is yielded under a first choice that's rejected after it's entered" {
   var search = found_first(2)
   ban(edit search, 0, 0)
-  expect rest(after(each(Interlude.all), search)) == ([[1, 0], [1, 1]], 3)
+  earlier_steps = interrupt(edit search, each(all_but_split))
+  expect finish(edit search) == [[1, 0], [1, 1]] and earlier_steps + search.steps == 3 + 3
 }
 
 test "the work above a rejected choice is kept" {
   var search = found_first(3)
   ban(edit search, 1, 0)
-  expect rest(after(each(Interlude.all), search))
-    == ([[0, 1, 0], [0, 1, 1], [1, 1, 0], [1, 1, 1]], 8)
+  earlier_steps = interrupt(edit search, each(all_but_split))
+  expect finish(edit search) == [[0, 1, 0], [0, 1, 1], [1, 1, 0], [1, 1, 1]]
+  expect earlier_steps + search.steps == 4 + 8
 }
 
 test "an edit leaves the solution to be read, and the next call leaves it, even with no budget" {
@@ -126,20 +111,20 @@ test "a split after an edit shares out the work that's still wanted" {
   var search = found_first(3)
   ban(edit search, 1, 0)
   job = search.split() else panic("it didn't split")
-  expect rest(Search.resume(Word { length: 3, bans: search.state.bans }, job))
-    == ([[1, 1, 0], [1, 1, 1]], 5)
-  expect rest(search) == ([[0, 1, 0], [0, 1, 1]], 3)
+  var helper = Search.resume(Word { length: 3, bans: search.state.bans }, job)
+  expect finish(edit helper) == [[1, 1, 0], [1, 1, 1]] and helper.steps == 5
+  expect finish(edit search) == [[0, 1, 0], [0, 1, 1]] and search.steps == 4 + 3
 }
 
 test "a split gives nothing from under a rejected choice, even to a helper without the bound" {
   var search = found_first(4)
   ban(edit search, 1, 0)
   while search.split() is some(job) {
-    (words, _) = rest(Search.resume(Word { length: 4 }, job))
-    expect not words.any(word => word[..2] == [0, 0])
+    var helper = Search.resume(Word { length: 4 }, job)
+    expect not finish(edit helper).any(word => word[..2] == [0, 0])
   }
 
-  expect rest(search).0.size == 4
+  expect finish(edit search).size == 4
 }
 
 test "a search is finished if all its work is under the rejected choice" {
@@ -148,7 +133,7 @@ test "a search is finished if all its work is under the rejected choice" {
   expect search.path() == [1, 0] and search.steps == 6
   before = strokes().size
   ban(edit search, 0, 1)
-  search = after(each(Interlude.all), search)
+  _ = interrupt(edit search, each(all_but_split))
   steps = search.steps
   expect search.next(5) == :finished and search.steps == steps and search.is_finished()
   expect search.state.bits.is_empty() and strokes()[before..] == [:erase(0), :erase(1)]
@@ -170,7 +155,8 @@ test "the path is undone and applied again just once, however many edits there w
 test "an edit before the first step doesn't lose a start that's a solution" {
   var search = Search.new(Word { length: 0 })
   ban(edit search, 0, 0)
-  expect rest(after(each(Interlude.all), search)) == ([[]], 1)
+  earlier_steps = interrupt(edit search, each(all_but_split))
+  expect finish(edit search) == [[]] and earlier_steps + search.steps == 1
 }
 
 test "dropped work doesn't come back when the bound is loosened" {
@@ -178,7 +164,7 @@ test "dropped work doesn't come back when the bound is loosened" {
   ban(edit search, 0, 0)
   expect search.next(0) == :paused
   search.edit_state(word => word.bans.clear())
-  expect rest(search) == ([[1, 0], [1, 1]], 3)
+  expect finish(edit search) == [[1, 0], [1, 1]] and search.steps == 3 + 3
 }
 
 // A word whose bound is kept outside its state.

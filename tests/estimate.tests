@@ -1,6 +1,7 @@
 import backtrack { Estimate, Pool, Problem, Search, WrongState, unlimited }
 import random
-import ./maze { Maze, Shape, finish, plain_search }
+import ./maze { Maze, Shape, plain_search }
+import ./searches { finish }
 import ./words { PathPool, Word, lend, new_pool, no_zero_at, turn, two_bits }
 
 // Codes of a given length, in which no digit follows itself. Every allowed branch at one depth has

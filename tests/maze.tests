@@ -1,5 +1,5 @@
 // A family of irregular trees to search, and a plain recursive search to compare with.
-import backtrack { Problem, Search, unlimited }
+import backtrack { Problem }
 import random
 
 pub type Height = Int where 0 <= it <= 6
@@ -65,11 +65,4 @@ pub fn plain_search(shape: Shape, path: [Int] = []) -> Answer {
   }
 
   answer
-}
-
-// Runs a search to its end, and returns the solutions that it had left.
-pub fn finish(edit search: Search<Maze>) -> List<List<Int>> {
-  var solutions = List<List<Int>>()
-  while search.next(unlimited) is :found { solutions.push(search.state.trail) }
-  solutions
 }

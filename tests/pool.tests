@@ -1,8 +1,8 @@
 import backtrack { NotOnLoan, Problem, Search, unlimited }
 import ./purse { Purse, allow_only_fewer }
 import ./words {
-  PathPool, Word, branches, finish, four_words, lend, new_pool, no_zero_at, numbers_out, take_all,
-  turn, two_bits,
+  PathPool, Word, branches, finish_pool, four_words, lend, new_pool, no_zero_at, numbers_out,
+  take_all, turn, two_bits,
 }
 
 test "the only waiting job is split before it's lent, and a worker waits once all are out" {
@@ -121,7 +121,7 @@ test "later turns may have a tighter bound" {
   first = turn(lend(edit pool), 3, Word { length: 3 })
   expect first.solutions.is_empty()
   pool.accept(first)
-  finish(edit pool, Word { length: 3, bans: no_zero_at(1) })
+  finish_pool(edit pool, Word { length: 3, bans: no_zero_at(1) })
   expect take_all(edit pool) == [[0, 1, 0], [0, 1, 1], [1, 1, 0], [1, 1, 1]] and pool.steps == 11
 }
 

@@ -4,7 +4,8 @@ import codec
 import json
 import random
 import ./formats { ForgedJob }
-import ./maze { Maze, Shape, finish, plain_search }
+import ./maze { Maze, Shape, plain_search }
+import ./searches { finish }
 
 test "a search that's saved and resumed every few steps loses and repeats nothing" (
   shape: Shape,

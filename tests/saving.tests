@@ -5,8 +5,8 @@ import codec
 import json { Json }
 import ./formats { ForgedJob, Format, reread }
 import ./words {
-  PathPool, PathReport, Word, branches, finish, four_words, lend, new_pool, numbers_out, take_all,
-  turn, two_bits,
+  PathPool, PathReport, Word, branches, finish_pool, four_words, lend, new_pool, numbers_out,
+  take_all, turn, two_bits,
 }
 
 test "a saved pool has its total and its untaken solutions" {
@@ -41,7 +41,7 @@ test "after a restart, a report on another job with the same number is refused" 
   expect restarted == before
 
   restarted.accept(turn(third))
-  finish(edit restarted)
+  finish_pool(edit restarted)
   expect take_all(edit restarted) == four_words and restarted.steps == 7
 }
 
@@ -98,7 +98,7 @@ test "the saved forms stay the same, and a restarted pool accepts a report from 
   expect bytes.try_decode<PathReport>(bytes.encode(turn(loan))) == turn(loan)
   var restarted = json.decode<PathPool>(saved_pool)
   restarted.accept(json.decode<PathReport>(saved_report))
-  finish(edit restarted)
+  finish_pool(edit restarted)
   expect take_all(edit restarted) == four_words and restarted.steps == 7
 }
 

@@ -1,5 +1,6 @@
 import backtrack { Problem, Search, unlimited }
-import ./maze { Maze, Shape, finish, plain_search }
+import ./maze { Maze, Shape, plain_search }
+import ./searches { finish }
 
 test "the mazes are large and varied enough to test with" {
   answers = List.filled_by(40, seed => plain_search(Shape { seed: u16(seed), height: 6 }))
@@ -14,6 +15,11 @@ test "it yields what a recursive search does, in the same order" (shape: Shape) 
   expect search.steps == expected.steps
   expect search.state == Maze { shape }
   expect search.next(unlimited) == :finished
+}
+
+test "at each solution, the state is the one that the path leads to" (shape: Shape) {
+  var search = Search.new(Maze { shape })
+  while search.next(unlimited) is :found { expect search.state.trail == search.path() }
 }
 
 test "pausing changes nothing, and each call keeps to its budget" (

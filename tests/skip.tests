@@ -1,16 +1,10 @@
 // Skipping what's under the place where a search stands.
 import backtrack { Job, Problem, Search, unlimited }
-import bytes
 import json
 import random
 import ./maze { Answer, Maze, Shape }
+import ./searches { Interlude, all_but_split, finish, interrupt }
 import ./words { PathPool, Word, ban, branches, every_word, search_up_to, strokes, take_all }
-
-fn rest<P: Owned + Problem of Int>(edit search: Search<P>) -> List<List<Int>> {
-  var paths = List<List<Int>>()
-  search.run(unlimited, (_, path) => paths.push(path))
-  paths
-}
 
 test "a skip drops a solution's extensions, and leaves the solution to be read" {
   var search = search_up_to(every_word, [0])
@@ -18,7 +12,7 @@ test "a skip drops a solution's extensions, and leaves the solution to be read" 
   expect search.path() == [0] and search.state.bits == [0] and search.steps == 2
   expect strokes() == [:write(0)]
   expect search.skip() == 0
-  expect rest(edit search) == [[1], [1, 0], [1, 1]] and search.steps == 5
+  expect finish(edit search) == [[1], [1, 0], [1, 1]] and search.steps == 5
 }
 
 test "a skip at a dead end drops nothing, and one of the last branches finishes the search" {
@@ -36,14 +30,14 @@ test "a skip at a dead end drops nothing, and one of the last branches finishes 
 test "after a skip before the first step, the start is still looked at" {
   var search = Search.new(every_word)
   expect search.skip() == 2 and not search.is_finished()
-  expect rest(edit search) == [[]] and search.steps == 1
+  expect finish(edit search) == [[]] and search.steps == 1
 }
 
 test "a skip after a pause drops what's under the place where it paused" {
   var search = Search.new(Word { length: 3 })
   expect search.next(3) == :paused and search.path() == [0, 0]
   expect search.skip() == 2
-  expect rest(edit search) == [[0, 1, 0], [0, 1, 1], [1, 0, 0], [1, 0, 1], [1, 1, 0], [1, 1, 1]]
+  expect finish(edit search) == [[0, 1, 0], [0, 1, 1], [1, 0, 0], [1, 0, 1], [1, 1, 0], [1, 1, 1]]
   expect search.steps == 13
 }
 
@@ -69,7 +63,7 @@ test "a skip doesn't count the choices that were already tried" {
   expect search.next(3) == :found and search.path() == [0, 0]
   expect search.next(1) == :paused and search.path() == [0] and search.steps == 4
   expect search.skip() == 1
-  expect rest(edit search) == [[1, 0], [1, 2], [2, 0], [2, 2]] and search.steps == 12
+  expect finish(edit search) == [[1, 0], [1, 2], [2, 0], [2, 2]] and search.steps == 12
 }
 
 test "a skip counts the choices that would be rejected" {
@@ -95,7 +89,7 @@ Scale is Problem {
 test "skipping after each solution gives just those that extend no other" {
   start = Scale { weights: [5, 4, 3, 2] }
   var whole = Search.new(start)
-  expect rest(edit whole).size == 9 and whole.steps == 16
+  expect finish(edit whole).size == 9 and whole.steps == 16
 
   var search = Search.new(start), found = List<List<Int>>(), dropped = List<Int>()
   while search.next(unlimited) is :found {
@@ -113,7 +107,7 @@ test "the dropped work isn't in a saved position, whether it's resumed or pooled
   job = json.decode<Job<Int>>(json.encode(search.position))
 
   var resumed = Search.resume(every_word, job)
-  expect rest(edit resumed) == [[1], [1, 0], [1, 1]] and resumed.steps == 3
+  expect finish(edit resumed) == [[1], [1, 0], [1, 1]] and resumed.steps == 3
 
   var pool = PathPool.new(job, :search)
   while pool.lend() is :loan(loan) {
@@ -142,7 +136,7 @@ test "a skip stays under a choice that an edit has rejected, and the next call s
   expect search.next(3) == :paused
   ban(edit search, 0, 0)
   expect search.skip() == 2 and search.path() == [0, 0] and search.state.bits == [0, 0]
-  expect rest(edit search) == [[1, 0, 0], [1, 0, 1], [1, 1, 0], [1, 1, 1]]
+  expect finish(edit search) == [[1, 0, 0], [1, 0, 1], [1, 1, 0], [1, 1, 1]]
 }
 
 test "once `next` has left a rejected choice, a skip is of its new place" {
@@ -150,33 +144,7 @@ test "once `next` has left a rejected choice, a skip is of its new place" {
   ban(edit search, 1, 0)
   _ = search.next(0)
   expect search.path() == [0] and search.skip() == 1
-  expect rest(edit search) == [[1], [1, 1]]
-}
-
-// These don't ask for solutions, so they don't change the place that a skip means.
-type Interlude = estimate | split | resume | resume_from_bytes
-
-// Returns the steps that the search no longer counts, since a resumed one counts from 0.
-fn interrupt<P: Owned + Copy + Problem of Int>(
-  edit search: Search<P>,
-  interlude: Interlude,
-) -> Int {
-  var rng = random.new(1)
-  steps = search.steps
-  match interlude {
-    :estimate => _ = search.estimate(3, edit rng)
-    :split => expect search.split() is none
-    :resume => {
-      job = json.decode<Job<Int>>(json.encode(search.position))
-      search = Search.resume(search.stop(), job)
-    }
-    :resume_from_bytes => {
-      job = bytes.try_decode<Job<Int>>(bytes.encode(search.position)) else panic("it wasn't read")
-      search = Search.resume(search.stop(), job)
-    }
-  }
-
-  steps - search.steps
+  expect finish(edit search) == [[1], [1, 1]]
 }
 
 fn rejected_at_zero() -> Search<Word> {
@@ -187,29 +155,30 @@ fn rejected_at_zero() -> Search<Word> {
 
 test "a skip drops nothing once an estimate, a split or a resume has left its place" {
   var search = rejected_at_zero(), earlier_steps = 0
-  count = each(0..=3)
-  for _ in 0..count { earlier_steps += interrupt(edit search, each(Interlude.all)) }
-  expect search.skip() == (if count == 0 { 2 } else { 0 }) and search.skip() == 0
-  expect rest(edit search) == [[1], [1, 0], [1, 1]] and earlier_steps + search.steps == 5
+  interludes = List.filled_by(3, _ => each(Interlude.all))
+  for interlude in interludes { earlier_steps += interrupt(edit search, interlude) }
+  is_in_place = interludes.all(interlude => interlude is :nothing)
+  expect search.skip() == (if is_in_place { 2 } else { 0 }) and search.skip() == 0
+  expect finish(edit search) == [[1], [1, 0], [1, 1]] and earlier_steps + search.steps == 5
 }
 
 test "asking for solutions with no budget moves the place that a skip means" {
   var search = rejected_at_zero()
-  if each(false, true) { _ = interrupt(edit search, each(Interlude.all)) }
+  _ = interrupt(edit search, each(Interlude.all))
   if each(false, true) {
     expect search.next(0) == :paused
   } else {
     search.run(0, (_, _) => {})
   }
 
-  if each(false, true) { _ = interrupt(edit search, each(Interlude.all)) }
+  _ = interrupt(edit search, each(Interlude.all))
   expect search.path().is_empty() and search.skip() == 1
-  expect rest(edit search).is_empty()
+  expect finish(edit search).is_empty()
 }
 
 test "an estimate or a resume that leaves nothing doesn't change what a skip drops" {
   var search = search_up_to(every_word, [0])
-  _ = interrupt(edit search, each(:estimate, :resume, :resume_from_bytes))
+  _ = interrupt(edit search, each(all_but_split))
   expect search.skip() == 2
 }
 
@@ -228,7 +197,7 @@ test "an estimate or a resume before each skip doesn't lose the best answer" {
   while search.next(unlimited) is :found {
     totals.push(search.path().sum())
     search.edit_state(scale => scale.best = scale.picked.sum())
-    if each(false, true) { _ = interrupt(edit search, each(:estimate, :resume)) }
+    _ = interrupt(edit search, each(all_but_split))
     _ = search.skip()
   }
 
@@ -261,7 +230,7 @@ fn answer_to<E>(
     }
   }
 
-  answer.solutions.extend(rest(edit search))
+  answer.solutions.extend(finish(edit search))
   Answer { ..answer, steps: answer.steps + search.steps }
 }
 
@@ -271,7 +240,7 @@ test "wherever it skips, estimates and resumes change neither its solutions nor 
   seed: Int,
 ) {
   var rng = random.new(seed)
-  interludes: List<Interlude> = [:estimate, :resume, :resume_from_bytes]
+  interludes: List<Interlude> = [:estimate, :resume_from_json, :resume_from_bytes]
   interrupted = answer_to(shape, requests, (edit search) => {
     var steps = 0
     for _ in 0..rng.below(3) { steps += interrupt(edit search, interludes[rng.below(3)]) }
@@ -298,5 +267,5 @@ test "a skip under a choice that's listed twice leaves its other branch" {
   var search = Search.new(Stutter {})
   search.run(2, (_, _) => {})
   expect search.path() == [0] and search.skip() == 2
-  expect rest(edit search) == [[0], [0, 0], [0, 0]]
+  expect finish(edit search) == [[0], [0, 0], [0, 0]]
 }

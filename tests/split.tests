@@ -1,7 +1,8 @@
 import backtrack { Branch, Job, Problem, Search, unlimited }
 import cores
 import json
-import ./maze { Maze, Shape, finish, plain_search }
+import ./maze { Maze, Shape, plain_search }
+import ./searches { finish }
 
 // The first number picks one of the pieces that there are so far.
 type Action = run(u8, u8) | split(u8) | split_saved(u8) | save_and_resume(u8)

@@ -75,7 +75,7 @@ pub fn turn(loan: Loan<Int>, budget: Budget = unlimited, start: Word = two_bits)
   loan.take_turn(start, budget, (_, path) => copy path)
 }
 
-pub fn finish(edit pool: PathPool, start: Word = two_bits) {
+pub fn finish_pool(edit pool: PathPool, start: Word = two_bits) {
   while pool.lend() is :loan(loan) { pool.accept(turn(loan, start: start)) }
 }
 
