@@ -4,6 +4,7 @@
 import backtrack { Job, Loan, Pool, Problem, Search, SolutionOrder, unlimited }
 import json
 import random
+import ./fan { Fan }
 
 const million = 1_000_000
 
@@ -38,7 +39,7 @@ Comb is Problem {
   fn is_solution(self) -> Bool { @is_on_tooth or @depth == @length }
 }
 
-fn check(start: Comb) {
+fn check_estimate_split_and_resume(start: Comb) {
   var search = Search.new(start), rng = random.new(1), found = 0
   search.run(start.length, (_, _) => found += 1)
   expected = start.length * (start.width - 1) + 1
@@ -102,25 +103,8 @@ fn check_deep_rejection(length: Int) {
   if search.steps != length + 1 + found + 1 { panic("it took {search.steps} steps") }
 }
 
-// The start lists `width` choices. Each of those is a solution, and has two choices under it.
-data Fan { width: Int, depth: Int = 0 }
-
-Fan is Problem {
-  fn list_choices(self, edit choices: List<Int>) {
-    if @depth == 0 {
-      for choice in 0..@width { choices.push(choice) }
-    } else if @depth == 1 {
-      choices.extend([0, 1])
-    }
-  }
-
-  fn apply(edit self, _choice: Int) { @depth += 1 }
-  fn undo(edit self, _choice: Int) { @depth -= 1 }
-  fn is_solution(self) -> Bool { @depth > 0 }
-}
-
 fn check_many_skips(width: Int) {
-  var search = Search.new(Fan { width }), found = 0
+  var search = Search.new(Fan { width, length: 1, can_be_short: true }), found = 0
   while search.next(unlimited) is :found {
     found += 1
     if search.skip() != 2 { panic("a skip didn't drop both branches") }
@@ -139,7 +123,7 @@ fn check_deep_skips(length: Int) {
 }
 
 fn check_wide_skip(width: Int) {
-  var search = Search.new(Fan { width })
+  var search = Search.new(Fan { width, length: 1, can_be_short: true })
   if search.skip() != width { panic("the skip didn't drop every branch") }
   if search.next(1) is not :finished { panic("work was left after the skip") }
 }
@@ -191,8 +175,8 @@ fn check_pool(start: Comb) {
 
 fn main() {
   check_one_long_run(24)
-  check(Comb { length: million, width: 2 })
-  check(Comb { length: 1, width: million })
+  check_estimate_split_and_resume(Comb { length: million, width: 2 })
+  check_estimate_split_and_resume(Comb { length: 1, width: million })
   check_many_edits(Comb { length: 1, width: million })
   check_deep_rejection(million)
   check_many_skips(million)

@@ -2,6 +2,7 @@
 import backtrack { Job, Pool, Problem, Search, unlimited }
 import random
 import unix
+import ./fan { Fan }
 
 const million = 1_000_000
 
@@ -11,28 +12,9 @@ fn time_used() -> Duration {
   1us * (user + system)
 }
 
-// The start lists `width` choices, and allows those from `first_allowed` on. Under each are the
-// words of `length` bits.
-data Wide { width: Int, first_allowed: Int, length: Int, depth: Int = 0 }
-
-Wide is Problem {
-  fn list_choices(self, edit choices: List<Int>) {
-    if @depth == 0 {
-      for choice in 0..@width { choices.push(choice) }
-    } else if @depth <= @length {
-      choices.extend([0, 1])
-    }
-  }
-
-  fn allows(self, choice: Int) -> Bool { @depth > 0 or choice >= @first_allowed }
-  fn apply(edit self, _choice: Int) { @depth += 1 }
-  fn undo(edit self, _choice: Int) { @depth -= 1 }
-  fn is_solution(self) -> Bool { @depth > @length }
-}
-
 data Totals { solutions: Int = 0, turns: Int = 0, steps: Int = 0 }
 
-fn check_short_turns(start: Wide, job: Job<Int>, expected: Totals) {
+fn check_short_turns(start: Fan, job: Job<Int>, expected: Totals) {
   began = time_used()
   var pool = Pool<Int, List<Int>>.new(job, :search), totals = Totals {}
   while pool.lend() is :loan(loan) {
@@ -50,13 +32,13 @@ fn check_short_turns(start: Wide, job: Job<Int>, expected: Totals) {
 }
 
 fn check_wide_jobs() {
-  start = Wide { width: million, first_allowed: 0, length: 0 }
+  start = Fan { width: million, length: 0 }
   expected = Totals { solutions: million, turns: 1013, steps: million + 1 }
   check_short_turns(start, Search.new(start).position, expected)
 }
 
 fn check_tiny_jobs() {
-  start = Wide { width: million, first_allowed: million - 1, length: 19 }
+  start = Fan { width: million, length: 19, first_allowed: million - 1 }
   var search = Search.new(start)
   _ = search.next(unlimited)
   expected = Totals { solutions: 524_287, turns: 1058, steps: 1_048_555 }
