@@ -1,9 +1,9 @@
 // Branch and bound, where what's rejected changes during the search.
-import backtrack { Problem, Search, unlimited }
+import backtrack { Job, Problem, Search, unlimited }
 import random
 import ./purse { Purse, allow_only_fewer }
 import ./searches { all_but_split, finish, interrupt }
-import ./words { Ban, Stroke, Word, ban, strokes }
+import ./words { Ban, Stroke, Word, ban, branches, strokes }
 
 test "a tighter bound rejects choices that were already listed" {
   var search = Search.new(Purse { coins: [4, 3, 1], owed: 6 }), payments = List<List<Int>>()
@@ -125,6 +125,22 @@ test "a split gives nothing from under a rejected choice, even to a helper witho
   }
 
   expect finish(edit search).size == 4
+}
+
+test "a copy of the position splits the rejected work too, and a resume under the bound drops it" {
+  var search = found_first(3)
+  ban(edit search, 0, 0)
+  var kept = copy search.position, jobs = List<Job<Int>>()
+  while kept.split() is some(job) { jobs.push(job) }
+  expect jobs.map(branches) == [[[1]], [[0, 1]]] and branches(kept) == [[0, 0, 1]]
+
+  start = search.stop()
+  var first = Search.resume(start, jobs[0])
+  expect finish(edit first) == [[1, 0, 0], [1, 0, 1], [1, 1, 0], [1, 1, 1]] and first.steps == 7
+  for job in [jobs[1], kept] {
+    var other = Search.resume(start, job)
+    expect finish(edit other).is_empty() and other.steps == 0
+  }
 }
 
 test "a search is finished if all its work is under the rejected choice" {

@@ -147,6 +147,36 @@ test "with no restart number, or one that's reused, a report that matches is acc
   expect pools[1].accept(slow) succeeds
 }
 
+test "a restart with no number refuses a report on a loan that was made under another" {
+  var save = new_pool()
+  save.restart(7)
+  format = each(Format.all)
+  var pool = restart(save, 8, format)
+  slow = turn(lend(edit pool))
+
+  pool = reread(save, format)
+  report = turn(lend(edit pool))
+  expect slow.loan.number == 1 and report.loan.number == 1
+  expect_refused(edit pool, slow)
+  pool.accept(report)
+  expect take_all(edit pool) == [[0, 0], [0, 1]] and pool.steps == 4
+}
+
+test "the largest and the smallest Int are restart numbers like any other" {
+  var pool = new_pool(order: :arrival)
+  pool.restart(Int.max_value())
+  first = turn(lend(edit pool))
+  pool.accept(turn(lend(edit pool)))
+  save = reread(pool, each(Format.all))
+  expect take_all(edit pool) == [[1, 0], [1, 1]]
+
+  pool = save
+  pool.restart(Int.min_value())
+  pool = reread(pool, :json)
+  pool.accept(first)
+  expect take_all(edit pool) == [[1, 0], [1, 1], [0, 0], [0, 1]] and pool.steps == 7
+}
+
 // A loan is known here by its report's place in the list of all that were ever made, which no
 // restart forgets. `out` has those places for the loans that are out.
 data Run { till: Till, out: List<Int> = [], taken: List<List<Int>> = [] }

@@ -3,10 +3,11 @@ import backtrack { Loan, NotOnLoan, Pool, Search, SolutionOrder }
 import bytes { Bytes }
 import codec
 import json { Json }
+import random
 import ./formats { ForgedJob, Format, reread }
 import ./words {
-  PathPool, PathReport, Word, branches, finish_pool, four_words, lend, new_pool, numbers_out,
-  take_all, turn, two_bits,
+  PathPool, PathReport, Word, ban, branches, every_word, finish_pool, four_words, lend, new_pool,
+  numbers_out, search_up_to, take_all, turn, two_bits,
 }
 
 test "a saved pool has its total and its untaken solutions" {
@@ -43,6 +44,19 @@ test "after a restart, a report on another job with the same number is refused" 
   restarted.accept(turn(third))
   finish_pool(edit restarted)
   expect take_all(edit restarted) == four_words and restarted.steps == 7
+}
+
+test "a job that has left the place that a skip means goes through a pool as JSON" {
+  var search = search_up_to(every_word, [0]), rng = random.new(1)
+  ban(edit search, 0, 0)
+  _ = search.estimate(1, edit rng)
+  expect search.position.has_left_stop
+
+  var pool = reread(PathPool.new(search.position, :search), :json)
+  loan = reread(lend(edit pool), :json)
+  expect pool.lend() == :wait
+  pool.accept(reread(turn(loan, start: search.stop()), :json))
+  expect pool.is_done() and pool.steps == 3 and take_all(edit pool) == [[1], [1, 0], [1, 1]]
 }
 
 test "a solution may be recorded as none" {

@@ -15,6 +15,15 @@ test "a skip drops a solution's extensions, and leaves the solution to be read" 
   expect finish(edit search) == [[1], [1, 0], [1, 1]] and search.steps == 5
 }
 
+data Unwelcome {}
+
+test "after a visit fails, a skip drops that solution's extensions" {
+  var search = Search.new(every_word)
+  expect search.run(unlimited, (_, path) => if path == [0] { fail Unwelcome {} }) fails Unwelcome {}
+  expect search.skip() == 2
+  expect finish(edit search) == [[1], [1, 0], [1, 1]] and search.steps == 5
+}
+
 test "a skip at a dead end drops nothing, and one of the last branches finishes the search" {
   var search = search_up_to(every_word, [0, 0])
   expect search.skip() == 0

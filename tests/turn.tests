@@ -1,5 +1,8 @@
-import backtrack { Problem, WrongState, unlimited }
-import ./words { Word, branches, lend, new_pool, no_zero_at, numbers_out, strokes, turn, two_bits }
+import backtrack { Problem, Search, WrongState, unlimited }
+import ./purse { Purse, allow_only_fewer }
+import ./words {
+  PathPool, Word, branches, lend, new_pool, no_zero_at, numbers_out, strokes, turn, two_bits,
+}
 
 test "a turn reports its solutions, its steps and the work that's left" {
   var pool = new_pool()
@@ -33,6 +36,16 @@ test "an edit after a turn's last step still drops the work that it rejects" {
   report = lend(edit pool)
     .take_turn_with_edit(start, 4, (word, _) => word.bans.size, word => word.bans = no_zero_at(1))
   expect report.solutions == [0] and report.steps == 4 and branches(report.rest) == [[0, 1]]
+}
+
+test "a turn makes its edit after every solution" {
+  start = Purse { coins: [1, 2, 3], owed: 6 }
+  var pool = PathPool.new(Search.new(start).position, :search)
+  loan = lend(edit pool)
+  expect loan.number == 1 and branches(loan.job) == [[], [1]]
+  report = loan.take_turn_with_edit(start, unlimited, (_, path) => copy path, allow_only_fewer)
+  expect report.solutions == [[1, 1, 1, 1, 1, 1], [1, 1, 1, 1, 2], [1, 1, 1, 3], [1, 2, 3]]
+  expect report.steps == 26 and report.rest.is_empty()
 }
 
 // It can't be copied, and a turn doesn't need it to be.
