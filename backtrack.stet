@@ -3,7 +3,7 @@
 
 pub module
 
-part job, estimate, pool, turn
+part job, edits, estimate, pool, turn
 
 // What a search needs from your state. What it lists, allows and calls a solution should depend
 // only on the starting state and the choices in force, or the pieces of a search may disagree.
@@ -96,7 +96,7 @@ pub fn Search.resume(take start: P, job: Job<P.Choice>) -> Search<P> fails Wrong
     if depth == job.path.size or not search.try_to_enter(job.path[depth]) { break }
   }
 
-  search.adopt_branches(job)
+  search.take_up(job)
   search
 }
 
@@ -111,21 +111,6 @@ internal fn Search.lists_choices_of(self, job: Job<P.Choice>) -> Bool {
   if depth < job.path.size { needed.push(job.path[depth]) }
   @state.list_choices(edit listed)
   has_all(listed, needed)
-}
-
-// Takes over the job's branches, as far down its path as this search has come. They're moved, so
-// that a wide search doesn't pay for all of them after each edit.
-internal fn Search.adopt_branches(edit self, take job: Job<P.Choice>) {
-  proved require job.is_start_due or not @position.is_start_due
-  claim identical(@position.untried, job.untried.filter(branch => branch.depth <= @path().size))
-  claim if @path().size == job.path.size { identical(@position.untried, job.untried) }
-  claim @position.has_left_stop == (job.has_left_stop or @path().size < job.path.size)
-
-  reached = @path().size
-  @position.has_left_stop = job.has_left_stop or reached < job.path.size
-  var kept = job.untried
-  kept.truncate(kept.partition_point(branch => branch.depth <= reached))
-  @position.untried = kept
 }
 
 // Whether each choice is listed at least as often as it's needed. The order is ignored, since a
@@ -186,12 +171,9 @@ pub fn Search.next(edit self, budget: Budget) -> Outcome {
   claim @position.is_start_due == (old @position.is_start_due and @steps == old @steps)
 
   @heed_edits()
-  @reset_stop()
+  @set_skip_place()
   @advance(budget)
 }
-
-// Wherever a call that asks for solutions stops, even without a step, is what a skip then means.
-internal fn Search.reset_stop(edit self) { @position.has_left_stop = false }
 
 internal fn Search.advance(edit self, budget: Budget) -> Outcome {
   claim result is :found or @is_finished() or @steps == old @steps + budget
@@ -221,22 +203,23 @@ pub fn Search.run<P: Problem + Owned, E>(
 
   // `visit` can't edit the state, so these stay out of the loop, which they would slow down.
   @heed_edits()
-  @reset_stop()
+  @set_skip_place()
   steps_before = @steps
   while @advance(budget - (@steps - steps_before)) is :found { visit(@state, @path()) }
 }
 
-// Gives away some untried branches, which this search then skips. See `Job.split`. After
+// Gives away some untried branches, which this search then never tries. See `Job.split`. After
 // `edit_state`, it first leaves any choice that's now rejected, and so gives nothing from under it.
 pub fn Search.split(edit self) -> Job<P.Choice>? {
   @heed_edits()
   @position.split()
 }
 
-// Drops the untried branches that lead on from the place where `next` or `run` last stopped, with
-// all that's under them, and returns how many there were, allowed or not. If an estimate, a split
-// or a resume has since left that place as rejected, there are none. It takes no steps, and the
-// search stays where it is, even after `edit_state`, so a solution can still be read.
+// Drops the untried branches that lead on from the place where `next` or `run` last left the
+// search, with all that's under them, and returns how many there were, allowed or not. If an
+// estimate, a split or a resume has since moved off that place as rejected, there are none. It
+// takes no steps, and the search stays where it is, even after `edit_state`, so a solution can
+// still be read.
 pub fn Search.skip(edit self) -> Size {
   claim if old @position.has_left_stop {
     result == 0 and identical(self, old self)
@@ -257,50 +240,9 @@ pub fn Search.skip(edit self) -> Size {
   @position.drop_branches_at_end()
 }
 
-// Changes a part of the state that `apply` and `undo` leave alone, such as the best score so far.
-// The search stays where it is, so a solution can still be read. The next call of `next`, `run`,
-// `split` or `estimate` leaves the first choice on the path that's now rejected, and drops the work
-// under it. Call this too when a bound has changed outside the state.
-pub fn Search.edit_state(edit self, change: fn(edit P)) {
-  claim identical(@position, old @position) and @steps == old @steps
-
-  change(edit @state)
-  @is_path_in_doubt = true
-}
-
-// A choice can only be judged in the state that it was made in, so this undoes the whole path.
-internal fn Search.heed_edits(edit self) {
-  if not @is_path_in_doubt { return }
-  job = @set_work_aside()
-  @return_to(job.path)
-  @take_work_back(job)
-}
-
-// Leaves the search with just its path, so that it's free to move.
-internal fn Search.set_work_aside(edit self) -> Job<P.Choice> {
-  idle = Job<P.Choice> { is_start_due: false, path: @position.path, untried: [] }
-  replace(edit @position, idle)
-}
-
-// Follows `return_to`, which has just had each choice on the path judged.
-internal fn Search.take_work_back(edit self, take job: Job<P.Choice>) {
-  proved require @path().size <= job.path.size and not @position.is_start_due
-
-  is_start_due = job.is_start_due
-  @adopt_branches(job)
-  @position.is_start_due = is_start_due
-  @is_path_in_doubt = false
-}
-
-// Undoes all that's in force, and applies the path as far as it's allowed.
-internal fn Search.return_to(edit self, path: [P.Choice]) {
-  proved require not @position.is_start_due and @position.untried.is_empty()
-
-  @back_up_to(0)
-  for choice in path {
-    if not @try_to_enter(choice) { return }
-  }
-}
+// Makes the end of the path the place that a skip means. `next` and `run` do this even if they take
+// no step, and the place then follows the path as they go.
+internal fn Search.set_skip_place(edit self) { @position.has_left_stop = false }
 
 // Undoes the choices in force and returns the starting state. Any work that's left is dropped.
 pub fn Search.stop(take self) -> P {

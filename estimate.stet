@@ -32,7 +32,7 @@ pub fn Search.estimate(
   @return_to(job.path)
   var estimate = @average_probe(job, probes, edit rng, horizon else Int.max_value())
   @return_to(job.path)
-  @take_work_back(job)
+  @take_up(job)
   if @position.is_start_due {
     estimate.steps += 1.0
     if @state.is_solution() { estimate.solutions += 1.0 }

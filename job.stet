@@ -18,8 +18,9 @@ pub type Job<Choice: Owned> {
   // A stack. The last branch is the next to be tried, and the first is nearest to the start.
   pub readonly untried: List<Branch<Choice>>,
 
-  // Whether an estimate, a split or a resume has left the place where the search last stopped,
-  // because it's now rejected. A skip still means that place, so it has nothing to drop.
+  // Whether the job has left the place that a skip means, so that a skip has nothing to drop. An
+  // estimate, a split or a resume leaves that place if it's now rejected. The "stop" in this name
+  // is that place, and has nothing to do with `Search.stop`.
   pub readonly has_left_stop: Bool = false,
 }
   claim every branch in @untried { branch.depth <= @path.size }, "has a branch beyond its path"
@@ -100,6 +101,20 @@ fn Job.drop_branches_at_end(edit self) -> Size {
   size_before = @untried.size
   while @untried.last()?.depth == @path.size { _ = @untried.pop() }
   size_before - @untried.size
+}
+
+// Keeps just the first `depth` choices of the path, and the branches that leave from those. If that
+// shortens the path, the job has left the place that a skip means.
+fn Job.cut_back_to(edit self, depth: Size) {
+  claim identical(@untried, (old @untried).filter(branch => branch.depth <= depth))
+  claim identical(@path, (old @path).first_items(depth)) and @is_start_due == old @is_start_due
+  claim @has_left_stop == (old @has_left_stop or depth < old @path.size)
+  claim if depth >= old @path.size { identical(self, old self) }
+
+  if depth >= @path.size { return }
+  @untried.truncate(@untried.partition_point(branch => branch.depth <= depth))
+  @path.truncate(depth)
+  @has_left_stop = true
 }
 
 fn Job.untried_at(self, depth: Size) -> [Branch<Choice>] {

@@ -118,7 +118,7 @@ pub fn next(edit search: Search<Walk>, budget: Budget, puzzle: Puzzle, target: [
   claim if result is :paused { search.steps == old search.steps + budget }
 
   heed_edits(edit search, puzzle)
-  search.reset_stop()
+  search.set_skip_place()
   advance(edit search, budget, puzzle, target)
 }
 
@@ -179,7 +179,7 @@ pub fn run(
   claim if fails { visitor.paths.last() == search.state.trail }
 
   heed_edits(edit search, puzzle)
-  search.reset_stop()
+  search.set_skip_place()
   steps_before = search.steps
   while advance(edit search, budget - (search.steps - steps_before), puzzle, target) is :found {
     invariant puzzle.owed(search.position, target) + visitor.paths.count_of(target) == total
@@ -273,7 +273,7 @@ pub fn resume(puzzle: Puzzle, job: Job<Int>) -> Search<Walk> {
   spec reached = search.path().size
   prove is_in_step(search, puzzle) and identical(search.path(), job.path[..reached])
   prove reached == job.path.size or puzzle.rejected.has(job.path[..reached + 1])
-  search.adopt_branches(job)
+  search.take_up(job)
   proof top_is_listed(puzzle, job, search.position)
   search
 }
@@ -320,7 +320,7 @@ pub fn next_under_bound(edit search: Search<Walk>, budget: Budget, puzzle: Puzzl
   claim if is_told(old search, puzzle) { puzzle.allows_all(search.path()) }
 
   heed_edits(edit search, puzzle)
-  search.reset_stop()
+  search.set_skip_place()
   advance_under_bound(edit search, budget, puzzle)
 }
 
@@ -365,7 +365,7 @@ pub fn run_under_bound(
   claim every path in visitor.paths { puzzle.allows_all(path) }
 
   heed_edits(edit search, puzzle)
-  search.reset_stop()
+  search.set_skip_place()
   steps_before = search.steps
   while advance_under_bound(edit search, budget - (search.steps - steps_before), puzzle) is :found {
     visitor.visit(search.state, search.path())
@@ -446,7 +446,7 @@ fn heed_edits(edit search: Search<Walk>, puzzle: Puzzle) {
   if not search.is_path_in_doubt { return }
   job = search.set_work_aside()
   return_to(edit search, job.path, puzzle)
-  search.take_work_back(job)
+  search.take_up(job)
 }
 
 fn real_heed_edits(edit search: Search<Walk>) { search.heed_edits() }
@@ -494,7 +494,7 @@ pub fn estimate(
   var estimate =
     average_probe(edit search, job, probes, edit rng, horizon else Int.max_value(), puzzle)
   return_to(edit search, job.path, puzzle)
-  search.take_work_back(job)
+  search.take_up(job)
   if search.position.is_start_due {
     estimate.steps += 1.0
     if search.state.is_solution() { estimate.solutions += 1.0 }

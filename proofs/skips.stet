@@ -27,7 +27,7 @@ pub fn skip(edit search: Search<Walk>, puzzle: Puzzle, height: Int) -> Size {
   claim puzzle.solutions_of(search.position, height).filter(place => not is_under(place, path))
     == puzzle.solutions_of(old search.position, height).filter(place => not is_under(place, path))
 
-  // If the search has left the place where it stopped, nothing at all is dropped.
+  // If the search has left the place that a skip means, nothing at all is dropped.
   claim if old search.position.has_left_stop { result == 0 and identical(search, old search) }
 
   // Otherwise no step that's left leads under the place, and every other step is kept.

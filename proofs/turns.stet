@@ -138,7 +138,7 @@ fn next_in_order(
     == search.steps + puzzle.steps_of(search.position, height).size
 
   heed_edits(edit search, puzzle)
-  search.reset_stop()
+  search.set_skip_place()
   advance_in_order(edit search, budget, puzzle, height)
 }
 

@@ -85,13 +85,13 @@ test "the saved bytes stay the same, and they and their earlier form can be resu
   expect words(rack("abc"), job) == ["abc", "acb", "bac", "bca", "cab", "cba"]
 }
 
-test "a job says so if it has left the place where its search stopped" {
+test "a job says so if it has left the place that a skip means" {
   search = Search.resume(rack("abc", banned: "a"), json.decode<Job<Text>>(saved))
   expect json.encode(search.position)
     == `{"is_start_due":false,"path":[],"untried":`
       + `[{"depth":0,"choice":"c"},{"depth":0,"choice":"b"}],"has_left_stop":true}`
 
-  // A search that hasn't begun has stopped nowhere else.
+  // A search that hasn't begun can't have left that place.
   expect json.try_decode<Job<Text>>(json.encode(search.position).replace("false", "true")) is none
 }
 

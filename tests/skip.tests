@@ -213,7 +213,7 @@ test "an estimate or a resume before each skip doesn't lose the best answer" {
   expect totals == [9, 7]
 }
 
-// `seal` rejects a choice on the way to the place where the search last stopped.
+// `seal` rejects a choice on the way to the place that a skip means.
 type Request = run(u8) | seal(u8) | skip
 
 // Makes the requests, and then finishes. `between` is called before each, and returns any steps
