@@ -3,7 +3,7 @@
 
 pub module
 
-part job, edits, estimate, pool, turn
+part job, resume, edits, estimate, pool, turn
 
 // What a search needs from your state. What it lists, allows and calls a solution should depend
 // only on the starting state and the choices in force, or the pieces of a search may disagree.
@@ -33,15 +33,6 @@ pub const unlimited: Budget = Int.max_value()
 
 pub type Outcome = found | paused | finished
 
-// After the first `depth` choices of a job's path, the state didn't list a choice that the job has.
-pub data WrongState { depth: Size }
-
-WrongState is Shown {
-  fn text(self) -> Text {
-    "the job has a choice at depth {@depth} that this state doesn't list"
-  }
-}
-
 pub type Search<P: Problem + Owned> {
   // The starting state with `path()` applied to it. After `:found`, it's the solution.
   pub readonly state: P,
@@ -66,93 +57,8 @@ pub fn Search.new(take start: P) -> Search<P> {
   search
 }
 
-// Takes up a job. `start` must be the starting state of the search that the job came from. The
-// job's path is applied again, which costs no steps. If a choice on it is now rejected, the work
-// under that choice is dropped.
-pub fn Search.resume(take start: P, job: Job<P.Choice>) -> Search<P> fails WrongState {
-  // Unless a choice on its path is rejected, the search has exactly the job's work.
-  claim if succeeds and not Search.try_to_enter returned false {
-    identical(result.position.routes(), job.routes())
-      and result.position.is_start_due == job.is_start_due
-  }
-
-  claim if succeeds {
-    result.steps == 0 and result.position.is_start_due == job.is_start_due
-  }
-
-  // Before it fails, it undoes all that it has applied.
-  claim if fails { last Search.back_up_to(_, depth) returned _ and depth == 0 }
-  claim before Search.try_to_enter(_, _) { Search.back_up_to never called }
-
-  var search = Search.without_branches(start, job.is_start_due)
-  for depth in 0..=job.path.size {
-    invariant identical(search.path(), job.path[..depth]) and search.position.untried.is_empty()
-
-    if not search.lists_choices_of(job) {
-      search.back_up_to(0)
-      fail WrongState { depth }
-    }
-
-    if depth == job.path.size or not search.try_to_enter(job.path[depth]) { break }
-  }
-
-  search.take_up(job)
-  search
-}
-
 internal fn Search.without_branches(take state: P, is_start_due: Bool) -> Search<P> {
   Search { state, position: Job<P.Choice> { is_start_due, path: [], untried: [] } }
-}
-
-// Whether the state lists all the choices that the job has at this depth.
-internal fn Search.lists_choices_of(self, job: Job<P.Choice>) -> Bool {
-  depth = @path().size
-  var needed = job.untried_at(depth).map(branch => branch.choice), listed = List<P.Choice>()
-  if depth < job.path.size { needed.push(job.path[depth]) }
-  @state.list_choices(edit listed)
-  has_all(listed, needed)
-}
-
-// Whether each choice is listed at least as often as it's needed. The order is ignored, since a
-// state that keeps its choices in a Set may list them in another order after an undo.
-fn has_all<Choice: Key + Copy>(listed: [Choice], needed: [Choice]) -> Bool {
-  claim result == every choice in needed { needed.count_of(choice) <= listed.count_of(choice) }
-
-  if has_in_order(listed, needed) { return true }
-  var spare = Map<Choice, Int>()
-  for at, choice in listed {
-    invariant every c: Choice { (spare.get(c) else 0) == listed[..at].count_of(c) }
-
-    spare.increment(choice)
-  }
-
-  for at, choice in needed {
-    invariant every c: Choice {
-      (spare.get(c) else 0) == listed.count_of(c) - needed[..at].count_of(c)
-    }
-
-    spare.get_or_insert(choice, 0) -= 1
-  }
-
-  spare.all((_, count) => count >= 0)
-}
-
-// Whether the needed choices, from last to first, are listed in that order. They are if the state's
-// order is fixed, and one pass shows that dozens of times faster than counting them can.
-fn has_in_order<Choice: Key + Copy>(listed: [Choice], needed: [Choice]) -> Bool {
-  claim if result {
-    every choice in needed { needed.count_of(choice) <= listed.count_of(choice) }
-  }
-
-  var left = needed.size
-  for at, choice in listed {
-    invariant every c: Choice { needed[left..].count_of(c) <= listed[..at].count_of(c) }
-
-    if left == 0 { break }
-    if choice == needed[left - 1] { left -= 1 }
-  }
-
-  left == 0
 }
 
 // The choices in force, from first to last.
