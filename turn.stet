@@ -31,10 +31,11 @@ pub fn Loan.take_turn<Choice: Owned + Copy + Key, P: Owned + Problem of Choice, 
   budget: Budget,
   record: fn(P, [Choice]) -> Solution,
 ) -> Report<Choice, Solution> fails WrongState {
-  @work(start, budget, record, false, _ => {})
+  @work(start, budget, search => record(search.state, search.path()))
 }
 
 // As `take_turn`, but after each solution is recorded, `change` is made as by `Search.edit_state`.
+// Even an edit that does nothing has the path applied again, so `take_turn` doesn't call this.
 pub fn Loan.take_turn_with_edit<Choice: Owned + Copy + Key, P: Owned + Problem of Choice, Solution: Owned>(
   self,
   take start: P,
@@ -42,35 +43,37 @@ pub fn Loan.take_turn_with_edit<Choice: Owned + Copy + Key, P: Owned + Problem o
   record: fn(P, [Choice]) -> Solution,
   change: fn(edit P),
 ) -> Report<Choice, Solution> fails WrongState {
-  @work(start, budget, record, true, change)
+  @work(start, budget, (edit search) => {
+    solution = record(search.state, search.path())
+    search.edit_state(change)
+    solution
+  })
 }
 
-// Even an edit that does nothing has the path applied again, so a turn with none skips it.
+// `at_solution` returns what to report of each solution. It may edit the state, but mustn't move
+// the search.
 internal fn Loan.work<Choice: Owned + Copy + Key, P: Owned + Problem of Choice, Solution: Owned>(
   self,
   take start: P,
   budget: Budget,
-  record: fn(P, [Choice]) -> Solution,
-  has_edit: Bool,
-  change: fn(edit P),
+  at_solution: fn(edit Search<P>) -> Solution,
 ) -> Report<Choice, Solution> fails WrongState {
   // It keeps to its budget, and leaves work undone only if it has used it all.
   claim if succeeds { identical(result.loan, self) and result.steps <= budget }
   claim if succeeds { result.rest.is_empty() or result.steps == budget }
 
-  // That call leaves no choice in force.
+  // It ends with `Search.end_turn`, which leaves no choice in force.
   claim if succeeds { Search.end_turn returned _ }
 
   var search = Search.resume(start, @job), solutions = List<Solution>()
 
-  // Even if a solution takes the last step, `next` is called again, to drop what the edit rejects.
+  // Even if a solution takes the last step, `next` is called again, to drop what an edit rejects.
   while search.next(budget - search.steps) is :found {
     // These are the report's claims, which an importer proves again for its own types.
     invariant solutions.size <= search.steps <= budget
     invariant search.position.is_start_due == (@job.is_start_due and search.steps == 0)
 
-    solutions.push(record(search.state, search.path()))
-    if has_edit { search.edit_state(change) }
+    solutions.push(at_solution(edit search))
   }
 
   search.end_turn(self, solutions)
