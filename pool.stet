@@ -85,6 +85,8 @@ pub Pool is Equal
 pub Pool<Choice: Json, Solution: Json + Copy> is Json
 pub Pool<Choice: Bytes<For>, Solution: Bytes<For> + Copy> is Bytes
 
+// A job that's waiting or on loan. These fields are part of a pool's saved form, so a piece can't
+// hold a `Loan`. The methods below are the only code that goes between the two.
 internal data Piece<Choice: Owned, Solution: Owned> {
   job: Job<Choice>,
 
@@ -96,6 +98,27 @@ internal data Piece<Choice: Owned, Solution: Owned> {
 
   // The solutions that come after this job and before the next, which search order holds back.
   held: Deque<Solution>,
+}
+
+fn Piece.is_waiting(self) -> Bool { @loan_number is none }
+
+fn Piece.loan<Choice: Owned + Copy, Solution: Owned>(self) -> Loan<Choice>? {
+  proved require not @job.is_empty()
+
+  Loan { number: try @loan_number, job: @job, restart_number: @restart_number }
+}
+
+// The job and the restart number have to match too, since a pool that's restarted from a save gives
+// out its loan numbers again.
+fn Piece.is_lent_as<Choice: Owned + Equal, Solution: Owned>(self, loan: Loan<Choice>) -> Bool {
+  @is_lent_under(loan.number) and @restart_number == loan.restart_number and @job == loan.job
+}
+
+fn Piece.is_lent_under(self, number: Int) -> Bool { @loan_number == number }
+
+fn Piece.begin_loan(edit self, loan: Loan<Choice>) {
+  @loan_number = loan.number
+  @restart_number = loan.restart_number
 }
 
 fn Piece.end_loan(edit self) {
@@ -136,25 +159,24 @@ pub fn Pool.lend<Choice: Owned + Copy + Equal, Solution: Owned>(edit self) -> Of
   }
 
   if @is_done() { return :done }
-  at = @pieces.find_where(piece => piece.loan_number is none) else return :wait
-  if @pieces.count(piece => piece.loan_number is none) == 1 { @split(at) }
+  at = @pieces.find_where(piece => piece.is_waiting()) else return :wait
+  if @pieces.count(piece => piece.is_waiting()) == 1 { @divide_piece(at) }
 
-  number = LoanNumber(@loans_made + 1)
-  @loans_made = number
-  @pieces[at].loan_number = number
-  @pieces[at].restart_number = @restart_number
-  :loan(Loan { number, job: @pieces[at].job, restart_number: @restart_number })
+  @loans_made += 1
+  loan = Loan { number: @loans_made, job: @pieces[at].job, restart_number: @restart_number }
+  @pieces[at].begin_loan(loan)
+  :loan(loan)
 }
 
-fn Pool.split<Choice: Owned + Copy, Solution: Owned>(edit self, at: Size) {
+// Makes two pieces of one, if its job can be split. What it held comes after both.
+fn Pool.divide_piece<Choice: Owned + Copy, Solution: Owned>(edit self, at: Size) {
   later = @pieces[at].job.split() else return
   held = replace(edit @pieces[at].held, Deque())
   @pieces.insert(at + 1, Piece { job: later, held })
 }
 
-// Ends the loan that the report answers, and leaves any unfinished work waiting. The job and the
-// restart number have to match too, since a pool that's restarted from a save gives out its loan
-// numbers again.
+// Ends the loan that the report answers, and leaves any unfinished work waiting. It's refused
+// unless a loan with the same number, job and restart number is out.
 pub fn Pool.accept<Choice: Owned + Equal, Solution: Owned>(
   edit self,
   take report: Report<Choice, Solution>,
@@ -167,11 +189,8 @@ pub fn Pool.accept<Choice: Owned + Equal, Solution: Owned>(
   }
 
   Report { loan, solutions, steps, rest } = take report
-  at = @find_loan(loan.number) else fail NotOnLoan { number: loan.number }
-  if @pieces[at].restart_number != loan.restart_number or @pieces[at].job != loan.job {
-    fail NotOnLoan { number: loan.number }
-  }
-
+  at = @pieces.find_where(piece => piece.is_lent_as(loan))
+    else fail NotOnLoan { number: loan.number }
   @steps += steps
   var found = Deque.of(solutions)
   if rest.is_empty() {
@@ -180,6 +199,15 @@ pub fn Pool.accept<Choice: Owned + Equal, Solution: Owned>(
     @pieces[at].job = rest
     @pieces[at].end_loan()
   }
+
+  @place_before(at, found)
+}
+
+// Puts solutions after all that come before the piece at `at`. In search order they're held, unless
+// no work comes before them.
+fn Pool.place_before(edit self, at: Size, take found: Deque<Solution>) {
+  proved require @ready.size + @pieces.sum(piece => piece.held.size) + found.size <= @steps
+  proved require at > 0 or found.is_empty() or every piece in @pieces { not piece.job.is_start_due }
 
   if at == 0 or @order is :arrival {
     join(edit @ready, found)
@@ -211,11 +239,7 @@ pub fn Pool.take_solution(edit self) -> Solution? { @ready.pop_front() }
 
 // The loans that are out, in the search's order.
 pub fn Pool.loans<Choice: Owned + Copy, Solution: Owned>(self) -> List<Loan<Choice>> {
-  @pieces.filter_map(piece => Loan {
-    number: try piece.loan_number,
-    job: piece.job,
-    restart_number: piece.restart_number,
-  })
+  @pieces.filter_map(piece => piece.loan())
 }
 
 // Ends a loan without a report. Its job waits again, and any report on it will be refused.
@@ -223,7 +247,7 @@ pub fn Pool.recall(edit self, number: Int) fails NotOnLoan {
   claim succeeds == (old self).has_loan(number)
   claim if succeeds { not @has_loan(number) } else { identical(self, old self) }
 
-  at = @find_loan(number) else fail NotOnLoan { number }
+  at = @pieces.find_where(piece => piece.is_lent_under(number)) else fail NotOnLoan { number }
   @pieces[at].end_loan()
 }
 
@@ -231,10 +255,6 @@ pub fn Pool.recall_all(edit self) {
   claim every piece in @pieces { piece.loan_number is none }
 
   for edit piece in @pieces { piece.end_loan() }
-}
-
-fn Pool.find_loan(self, number: Int) -> Int? {
-  @pieces.find_where(piece => piece.loan_number == number)
 }
 
 // Estimates the steps and the solutions in the work that hasn't been reported, whether it's waiting
