@@ -14,7 +14,8 @@
 // does.
 
 part proofs/puzzle, proofs/moves, proofs/resumes, proofs/edits, proofs/estimates, proofs/skips
-part proofs/turns, proofs/pools, proofs/restarts, proofs/lemmas
+part proofs/turns, proofs/pools, proofs/restarts
+part proofs/lemmas/listing, proofs/lemmas/steps, proofs/lemmas/pieces, proofs/lemmas/skips
 
 import random { Rng }
 import ./backtrack {

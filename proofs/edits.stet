@@ -67,6 +67,14 @@ pub fn go_on_after_edit(
   Ways { straight, resumed, estimated }
 }
 
+proof fn allowed_top_is_unique(puzzle: Puzzle, a: [Int], b: [Int], path: [Int]) {
+  require puzzle.is_allowed_top(a, path), puzzle.is_allowed_top(b, path)
+  claim a == b
+
+  prove if a.size < b.size { b[..a.size + 1] == path[..a.size + 1] }
+  prove if b.size < a.size { a[..b.size + 1] == path[..b.size + 1] }
+}
+
 // This is how `next`, `run` and `split` begin.
 fn heed_edits(edit search: Search<Walk>, puzzle: Puzzle) {
   proved require is_in_step(search, puzzle)
