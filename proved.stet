@@ -42,7 +42,7 @@ pub fn share_out(
 
   var jobs: List<Job<Int>> = [begin(puzzle, target).position], visitor = Visitor { unwelcome }
   for turn in turns {
-    invariant every job in jobs { puzzle.allows_all(job.path) and puzzle.lists_all(job) }
+    invariant every job in jobs { puzzle.fits(job) }
     invariant visitor.paths.count_of(target) + jobs.sum(job => puzzle.owed(job, target))
       == puzzle.yields_from([], target)
 

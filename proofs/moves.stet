@@ -201,7 +201,7 @@ pub fn split(edit search: Search<Walk>, puzzle: Puzzle, target: [Int]) -> Job<In
   claim puzzle.owed(old search.position, target)
     == puzzle.owed(search.position, target)
       + if result is some(job) { puzzle.owed(job, target) } else { 0 }
-  claim if result is some(job) { puzzle.allows_all(job.path) and puzzle.lists_all(job) }
+  claim if result is some(job) { puzzle.fits(job) }
 
   // It gives work whenever there are two branches, and that work comes after all that's kept.
   claim (result is none) == (old search.position.untried.size < 2)

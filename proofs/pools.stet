@@ -55,14 +55,14 @@ pub fn run_pool(
     invariant every report in reports { puzzle.bears_out(report, height) }
 
     match event {
-      :lend(budget) => if lend(edit books.pool, puzzle, height) is :loan(loan) {
+      :lend(budget) => if lend_keeps_solutions(edit books.pool, puzzle, height) is :loan(loan) {
         reports.push(take_turn(loan, puzzle, budget, height))
       }
       :deliver(pick) => if pick < reports.size {
-        accept(edit books.pool, reports[pick], puzzle, height, target)
+        accept_keeps_solutions(edit books.pool, reports[pick], puzzle, height, target)
       }
-      :recall(number) => recall(edit books.pool, number, puzzle, height)
-      :recall_all => recall_all(edit books.pool, puzzle, height)
+      :recall(number) => recall_keeps_solutions(edit books.pool, number, puzzle, height)
+      :recall_all => recall_all_keeps_solutions(edit books.pool, puzzle, height)
       :take_solution => if take_solution(edit books.pool, puzzle, height) is some(path) {
         books.taken.push(path)
       }
@@ -131,7 +131,8 @@ fn new_pool(job: Job<Int>, order: SolutionOrder, puzzle: Puzzle, height: Int) ->
   Pool.new(job, order)
 }
 
-fn lend(edit pool: PathPool, puzzle: Puzzle, height: Int) -> Offer<Int> {
+// These four show that a call leaves alone the solutions to come, and the steps that they'll total.
+fn lend_keeps_solutions(edit pool: PathPool, puzzle: Puzzle, height: Int) -> Offer<Int> {
   proved require puzzle.fits_all(pool)
   claim puzzle.fits_all(pool) and puzzle.owes_alike(pool, old pool, height)
   claim if result is :loan(loan) { puzzle.fits(loan.job) }
@@ -160,7 +161,7 @@ fn lend(edit pool: PathPool, puzzle: Puzzle, height: Int) -> Offer<Int> {
 }
 
 // A report that's refused is dropped.
-fn accept(
+fn accept_keeps_solutions(
   edit pool: PathPool,
   report: Report<Int, List<Int>>,
   puzzle: Puzzle,
@@ -210,7 +211,7 @@ fn accept(
   }
 }
 
-fn recall(edit pool: PathPool, number: Int, puzzle: Puzzle, height: Int) {
+fn recall_keeps_solutions(edit pool: PathPool, number: Int, puzzle: Puzzle, height: Int) {
   proved require puzzle.fits_all(pool)
   claim puzzle.fits_all(pool) and puzzle.owes_alike(pool, old pool, height)
 
@@ -219,7 +220,7 @@ fn recall(edit pool: PathPool, number: Int, puzzle: Puzzle, height: Int) {
   proof same_work(puzzle, before, pool.pieces, height)
 }
 
-fn recall_all(edit pool: PathPool, puzzle: Puzzle, height: Int) {
+fn recall_all_keeps_solutions(edit pool: PathPool, puzzle: Puzzle, height: Int) {
   proved require puzzle.fits_all(pool)
   claim puzzle.fits_all(pool) and puzzle.owes_alike(pool, old pool, height)
 

@@ -1,4 +1,4 @@
-// The puzzle that proved.stet searches, and the words that its claims use.
+// The puzzle that the proofs search, and the words that their claims use.
 
 part of proved
 
@@ -45,10 +45,11 @@ fn Visitor.visit(edit self, walk: Walk, path: [Int]) {
 
 // What every call keeps true of a search, until a bound rejects its path.
 spec fn is_sound(search: Search<Walk>, puzzle: Puzzle) -> Bool {
-  is_in_step(search, puzzle)
-    and puzzle.allows_all(search.position.path)
-    and puzzle.lists_all(search.position)
+  is_in_step(search, puzzle) and puzzle.fits(search.position)
 }
+
+// The job could have come from a search of this puzzle.
+spec fn Puzzle.fits(self, job: Job<Int>) -> Bool { @allows_all(job.path) and @lists_all(job) }
 
 // The state is where the search thinks it is, and has never been misused. A bound may since have
 // rejected its path.

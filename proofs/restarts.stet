@@ -32,9 +32,9 @@ pub fn lend_across_restarts(job: Job<Int>, order: SolutionOrder, calls: [Call]) 
     }
 
     match call {
-      :lend => if lend_one(edit pool) is :loan(loan) { made.push(loan) }
-      :accept(report) => accept_one(edit pool, report) catch _ {}
-      :recall(number) => recall_one(edit pool, number) catch _ {}
+      :lend => if lend_adds_one_loan(edit pool) is :loan(loan) { made.push(loan) }
+      :accept(report) => accept_ends_one_loan(edit pool, report) catch _ {}
+      :recall(number) => recall_ends_one_loan(edit pool, number) catch _ {}
       :recall_all => pool.recall_all()
       :take_solution => _ = pool.take_solution()
       :save => saves.push(pool)
@@ -59,7 +59,7 @@ spec fn are_distinct(loans: [Loan<Int>]) -> Bool {
 
 // These three show that a loan is out from when it's made until it's reported on or recalled, and
 // that no call on one loan affects another.
-fn lend_one(edit pool: PathPool) -> Offer<Int> {
+fn lend_adds_one_loan(edit pool: PathPool) -> Offer<Int> {
   claim every other: Loan<Int> {
     pool.is_out(other) == ((old pool).is_out(other) or result == :loan(other))
   }
@@ -67,7 +67,7 @@ fn lend_one(edit pool: PathPool) -> Offer<Int> {
   pool.lend()
 }
 
-fn accept_one(edit pool: PathPool, report: Report<Int, List<Int>>) {
+fn accept_ends_one_loan(edit pool: PathPool, report: Report<Int, List<Int>>) {
   claim succeeds == (old pool).is_out(report.loan)
   claim every other: Loan<Int> {
     pool.is_out(other) == ((old pool).is_out(other) and other != report.loan)
@@ -76,7 +76,7 @@ fn accept_one(edit pool: PathPool, report: Report<Int, List<Int>>) {
   pool.accept(report)
 }
 
-fn recall_one(edit pool: PathPool, number: Int) {
+fn recall_ends_one_loan(edit pool: PathPool, number: Int) {
   claim every other: Loan<Int> {
     pool.is_out(other) == ((old pool).is_out(other) and other.number != number)
   }

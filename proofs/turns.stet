@@ -45,9 +45,6 @@ spec fn Puzzle.solutions_of(self, job: Job<Int>, height: Int) -> [List<Int>] {
   @steps_of(job, height).filter(route => @is_yielded(route.choices)).map(route => route.choices)
 }
 
-// The job could have come from a search of this puzzle.
-spec fn Puzzle.fits(self, job: Job<Int>) -> Bool { @allows_all(job.path) and @lists_all(job) }
-
 // The report's solutions and steps, followed by those of the work that it leaves, are its job's.
 spec fn Puzzle.bears_out(self, report: Report<Int, List<Int>>, height: Int) -> Bool {
   @fits(report.rest)
