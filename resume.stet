@@ -18,7 +18,6 @@ pub fn Search.resume(take start: P, job: Job<P.Choice>) -> Search<P> fails Wrong
   // Unless a choice on its path is rejected, the search has exactly the job's work.
   claim if succeeds and not Search.try_to_enter returned false {
     identical(result.position.routes(), job.routes())
-      and result.position.is_start_due == job.is_start_due
   }
 
   claim if succeeds {

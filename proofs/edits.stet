@@ -3,22 +3,10 @@
 
 part of proved
 
-// Rejecting more choices leaves the search's work and its place as they were.
-pub fn tighten(edit search: Search<Walk>, rejected: [Int]) {
-  claim if is_in_step(old search, old search.state.puzzle) {
-    is_in_step(search, search.state.puzzle)
-  }
-
-  claim identical(search.position, old search.position) and search.steps == old search.steps
-  claim is_told(search, search.state.puzzle)
-  claim search.state.trail == old search.state.trail and search.state.puzzle.rejected.has(rejected)
-
-  search.edit_state(walk => { _ = walk.puzzle.rejected.add(rejected) })
-}
-
-// `edit_state` makes its change just once.
+// `edit_state` makes its change just once, and leaves the path to be judged again.
 pub fn edit_state(edit search: Search<Walk>, mark: Int) {
   claim identical(search.state, Walk { ..old search.state, trail: old search.state.trail + [mark] })
+  claim search.is_path_in_doubt and search.listed == old search.listed
 
   search.edit_state(walk => walk.trail.push(mark))
 }

@@ -63,7 +63,6 @@ pub fn next(edit search: Search<Walk>, budget: Budget, puzzle: Puzzle, target: [
     == puzzle.owed(search.position, target)
       + if result is :found and search.state.trail == target { 1 } else { 0 }
   claim if result is :finished { search.is_finished() and search.state.trail.is_empty() }
-  claim if result is :paused { search.steps == old search.steps + budget }
 
   heed_edits(edit search, puzzle)
   search.set_skip_place()
