@@ -181,7 +181,6 @@ fn accept_keeps_solutions(
   proof if before.find_where(piece => piece.loan_number == report.loan.number) is some(at) {
     after = pool.pieces
     prove before[at].job == report.loan.job
-    around_one(puzzle, before, at, height)
     found = report.solutions + if report.rest.is_empty() { before[at].held.items() } else { [] }
     prove puzzle.solutions_in(before[at..], height)
         == found + puzzle.solutions_in(after[at..], height) by {
@@ -203,7 +202,6 @@ fn accept_keeps_solutions(
       prove pool.ready.items() == ready
       prove identical(after[..at - 1], before[..at - 1])
       prove after[at - 1].held.items() == before[at - 1].held.items() + found
-      around_one(puzzle, before[..at], at - 1, height)
       around_one(puzzle, after[..at], at - 1, height)
       prove puzzle.solutions_in(after[..at], height)
         == puzzle.solutions_in(before[..at], height) + found

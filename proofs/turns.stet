@@ -79,6 +79,8 @@ pub fn take_turn(
     // What's been done and what's left add up to the job.
     invariant puzzle.solutions_of(loan.job, height)
       == solutions + puzzle.solutions_of(search.position, height)
+
+    // So do their steps.
     invariant puzzle.steps_of(loan.job, height).size
       == search.steps + puzzle.steps_of(search.position, height).size
 
@@ -161,9 +163,11 @@ fn advance_in_order(
   for taken in 0..budget {
     invariant is_sound(search, puzzle) and search.steps == old search.steps + taken
 
-    // The steps so far have found nothing, and have come off the job's.
+    // The steps so far have found nothing.
     invariant puzzle.solutions_of(search.position, height)
       == puzzle.solutions_of(old search.position, height)
+
+    // They've come off the job's steps.
     invariant puzzle.steps_of(old search.position, height).size
       == taken + puzzle.steps_of(search.position, height).size
 

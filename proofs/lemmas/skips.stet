@@ -28,6 +28,8 @@ proof fn skip_cuts_out(puzzle: Puzzle, before: Job<Int>, after: Job<Int>, height
 
   // A skip cuts one run of steps out of the list.
   prove puzzle.steps_of(before, height) == start + lost + kept
+
+  // What was on either side of that run is left.
   prove puzzle.steps_of(after, height) == start + kept
   steps_stay_under(puzzle, dropped, path, height)
   solutions_join(puzzle, start + lost, kept)
