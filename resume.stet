@@ -75,15 +75,16 @@ fn has_in_same_order<Choice: Key + Copy>(listed: [Choice], needed: [Choice]) -> 
     every choice in needed { needed.count_of(choice) <= listed.count_of(choice) }
   }
 
-  var matched = 0
-  for at, choice in listed {
-    invariant every c: Choice { needed[..matched].count_of(c) <= listed[..at].count_of(c) }
+  var passed = 0
+  for at, choice in needed {
+    invariant 0 <= passed <= listed.size
+    invariant every c: Choice { needed[..at].count_of(c) <= listed[..passed].count_of(c) }
 
-    if matched == needed.size { break }
-    if choice == needed[matched] { matched += 1 }
+    gap = listed[passed..].find(choice) else return false
+    passed += gap + 1
   }
 
-  matched == needed.size
+  true
 }
 
 // Whether each choice is listed at least as often as it's needed.
