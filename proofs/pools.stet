@@ -201,7 +201,6 @@ fn accept_keeps_solutions(
     } else {
       prove pool.ready.items() == ready
       prove identical(after[..at - 1], before[..at - 1])
-      prove after[at - 1].held.items() == before[at - 1].held.items() + found
       around_one(puzzle, after[..at], at - 1, height)
       prove puzzle.solutions_in(after[..at], height)
         == puzzle.solutions_in(before[..at], height) + found

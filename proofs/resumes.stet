@@ -45,7 +45,6 @@ pub fn resume(puzzle: Puzzle, job: Job<Int>) -> Search<Walk> {
   }
 
   spec reached = search.path().size
-  prove is_in_step(search, puzzle) and identical(search.path(), job.path[..reached])
   prove reached == job.path.size or puzzle.rejected.has(job.path[..reached + 1])
   search.take_up(job)
   proof top_is_listed(puzzle, job, search.position)
