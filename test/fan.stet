@@ -1,4 +1,4 @@
-// The wide problem that large.stet and wide.stet both search.
+// The wide problem that the scripts share.
 import backtrack { Problem }
 
 // The start lists `width` choices, and allows those from `first_allowed` on. Under each are the

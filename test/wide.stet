@@ -1,10 +1,8 @@
 // Times turns and resumes under states that list a great many choices.
-import backtrack { Job, Pool, Problem, Search, unlimited }
+import backtrack { Job, Problem, Search }
 import random
 import unix
-import ./fan { Fan }
-
-const million = 1_000_000
+import ./short_turns
 
 // It's processor time, so that other programs on the machine count for little.
 fn time_used() -> Duration {
@@ -12,37 +10,12 @@ fn time_used() -> Duration {
   1us * (user + system)
 }
 
-data Totals { solutions: Int = 0, turns: Int = 0, steps: Int = 0 }
-
-fn check_short_turns(start: Fan, job: Job<Int>, expected: Totals) {
+// The turns should take a few seconds, and this leaves room for a slow machine.
+fn check_in_time<E>(name: Str, take_turns: fn() fails E) fails E {
   began = time_used()
-  var pool = Pool<Int, List<Int>>.new(job, :search), totals = Totals {}
-  while pool.lend() is :loan(loan) {
-    pool.accept(loan.take_turn(start, 1000, (_, path) => copy path))
-    totals.turns += 1
-  }
-
-  while pool.take_solution() is not none { totals.solutions += 1 }
-  totals.steps = pool.steps
-  if totals != expected { panic("the pool gave {totals}") }
-
-  // It should take a few seconds, and this leaves room for a slow machine.
+  take_turns()
   spent = time_used() - began
-  if spent > 15s { panic("{totals.turns} turns took {spent}") }
-}
-
-fn check_wide_jobs() {
-  start = Fan { width: million, length: 0 }
-  expected = Totals { solutions: million, turns: 1013, steps: million + 1 }
-  check_short_turns(start, Search.new(start).position, expected)
-}
-
-fn check_tiny_jobs() {
-  start = Fan { width: million, length: 19, first_allowed: million - 1 }
-  var search = Search.new(start)
-  _ = search.next(unlimited)
-  expected = Totals { solutions: 524_287, turns: 1058, steps: 1_048_555 }
-  check_short_turns(start, search.position, expected)
+  if spent > 15s { panic("the turns on {name} took {spent}") }
 }
 
 // Lists each level's choices, which are in no particular order and may repeat.
@@ -123,7 +96,10 @@ fn check_any_resume() {
 }
 
 fn main() {
-  check_wide_jobs()
-  check_tiny_jobs()
+  check_in_time("a million numbers", () => short_turns.check_million_numbers())
+  check_in_time("tiny jobs", () => short_turns.check_tiny_jobs())
+  short_turns.check_ten_step_turns()
+  short_turns.check_one_step_turns()
+  short_turns.check_cells()
   check_any_resume()
 }
