@@ -75,16 +75,25 @@ fn has_in_same_order<Choice: Key + Copy>(listed: [Choice], needed: [Choice]) -> 
     every choice in needed { needed.count_of(choice) <= listed.count_of(choice) }
   }
 
-  var passed = 0
-  for at, choice in needed {
-    invariant 0 <= passed <= listed.size
-    invariant every c: Choice { needed[..at].count_of(c) <= listed[..passed].count_of(c) }
+  // The first may be a long way in, and the others usually come straight after it. `find` crosses a
+  // long gap quickly, but is too slow to start for each choice.
+  first = needed.first() else return true
+  from = listed.find(first) else return false
 
-    gap = listed[passed..].find(choice) else return false
-    passed += gap + 1
+  var matched = 0
+  for at, choice in listed[from..] {
+    invariant matched < needed.size
+    invariant every c: Choice {
+      needed[..matched].count_of(c) <= listed[..from + at].count_of(c)
+    }
+
+    if choice != needed[matched] { continue }
+    matched += 1
+    prove every c: Choice { listed[..from + at + 1].count_of(c) <= listed.count_of(c) }
+    if matched == needed.size { return true }
   }
 
-  true
+  false
 }
 
 // Whether each choice is listed at least as often as it's needed.
