@@ -325,3 +325,5 @@ copy does just what the real one does. If you change such a call, change its cop
 - What's saved reads back as it was written, and is refused if it contradicts itself.
 - Time and memory are only measured. The scripts in test/ run searches that are a million choices deep or
   wide, time turns and resumes, and check that a split's jobs take memory in proportion to their size.
+  Their time limits are loose, so to see whether a change made anything slower, run
+  `python3 bench/compare.py COMMIT` by hand. It times both versions side by side, in about 8 minutes.
