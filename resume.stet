@@ -82,6 +82,7 @@ fn has_in_same_order<Choice: Key + Copy>(listed: [Choice], needed: [Choice]) -> 
 
   var matched = 0
   for at, choice in listed[from..] {
+    // So `needed[matched]` is always there.
     invariant matched < needed.size
     invariant every c: Choice {
       needed[..matched].count_of(c) <= listed[..from + at].count_of(c)
